@@ -1,0 +1,128 @@
+// Finds whatever might be a book number in a line of text.
+import ./isbn
+import ./number { Number }
+
+// An old ISBN begins with three zeros at most, and a barcode scanner adds five digits to a new one.
+const fewest_digits = 7
+const most_digits = 18
+
+const digit = ascii_set("0123456789")
+const letter_or_digit = ascii_set_where(c => c is 'a'..='z' | 'A'..='Z' | '0'..='9')
+
+// Word processors and web pages bring their own hyphens and spaces.
+const hyphens: List<Text> = ["-", "\u{2010}", "\u{2011}", "\u{2012}", "\u{2013}", "\u{2212}"]
+const spaces: List<Text> = [" ", "\u{a0}", "\u{2009}", "\u{202f}"]
+const points: List<Text> = [".", ","]
+
+// `start` and `end` are offsets in the line's bytes.
+pub data Found { start: Size, end: Size, number: Number }
+
+pub fn numbers_in(line: Str) -> List<Found> {
+  var found = List<Found>(), start: Size = 0
+  while start < line.size {
+    if not line[start].is_digit() {
+      start += 1
+    } else if read_number(line[start..]) is some((number, rest)) {
+      end = line.size - rest.size
+      found.push(Found { start, end, number })
+      start = end
+    } else {
+      start = line.bytes.skip(start, digit)
+    }
+  }
+
+  found
+}
+
+// Each reader returns the number that the text begins with, and the text that follows it.
+fn read_number(text: Str) -> (Number, Str)? {
+  read_scientific(text) else read_thousands(text) else read_grouped(text) else read_plain(text)
+}
+
+// Reads "9.78014E+12", or "9,78014e12".
+fn read_scientific(text: Str) -> (Number, Str)? {
+  (whole, after_whole) = cut_digits(text)
+  (fraction, after_fraction) = cut_digits(strip_any(after_whole, points) else after_whole)
+  (power, rest) = cut_digits(try strip_any(after_fraction, ["E+", "e+", "E", "e"]))
+  size = whole.size + try u8.of(try power.to_int())
+  if not (fewest_digits <= size <= most_digits) { return none }
+
+  shown = whole + fraction
+  kept = shown.first_bytes(size)
+
+  // A number that has a fraction isn't a book's.
+  if shown.bytes[kept.size..].any(byte => byte != '0') { return none }
+  (number.from_scientific(kept, size), rest)
+}
+
+// Reads "9,780,141,439,518", or "9.780.141.439.518".
+fn read_thousands(text: Str) -> (Number, Str)? {
+  (first, after_first) = cut_digits(text)
+  var digits: Text = first, rest = after_first
+  while strip_any(rest, points) is some(after_point) {
+    (group, after_group) = cut_digits(after_point)
+    if group.size != 3 { break }
+    digits += group
+    rest = after_group
+  }
+
+  if first.size > 3 or not (fewest_digits <= digits.size <= most_digits) { return none }
+  (number.from_digits(digits), skip_empty_fraction(rest))
+}
+
+// Reads "978-0-14-143951-8", or "0 14 143951 3". A space also parts a number from a year or a price
+// beside it, so digits are joined across one only if that gives them the very shape of an ISBN.
+fn read_grouped(text: Str) -> (Number, Str)? {
+  (first, after_first) = cut_group(text)
+  var digits: Text = first, rest = after_first, groups = 1
+  var has_spaces = false, has_hyphens = false
+  var longest: (Number, Str)? = none
+  while digits.size < 14 and not digits.ends_with("X") {
+    after_hyphen = strip_any(rest, hyphens)
+    (group, after_group) = cut_group(after_hyphen else strip_any(rest, spaces) else "")
+    if group.is_empty() or (group.size >= 10 and not isbn.has_book_prefix(digits)) { break }
+    if after_hyphen is none { has_spaces = true } else { has_hyphens = true }
+    digits += group
+    rest = after_group
+    groups += 1
+
+    if has_isbn_shape(digits, groups) or (not has_spaces and 9 <= digits.size <= 14) {
+      longest = (number.from_digits(digits, has_hyphens), rest)
+    }
+  }
+
+  longest
+}
+
+fn has_isbn_shape(digits: Str, groups: Int) -> Bool {
+  if isbn.has_book_prefix(digits) { digits.size == 13 } else { digits.size == 10 and groups == 4 }
+}
+
+// Reads "9780141439518", or "9780141439518.00".
+fn read_plain(text: Str) -> (Number, Str)? {
+  (digits, rest) = cut_group(text)
+  if not (fewest_digits <= digits.size <= most_digits) { return none }
+  (number.from_digits(digits), skip_empty_fraction(rest))
+}
+
+fn cut_digits(text: Str) -> (Str, Str) {
+  end = text.bytes.skip(0, digit)
+  (text[..end], text[end..])
+}
+
+// An X after the digits is a check digit, unless it begins a word.
+fn cut_group(text: Str) -> (Text, Str) {
+  (digits, rest) = cut_digits(text)
+  after_x = strip_any(rest, ["X", "x"]) else return (digits, rest)
+  if after_x.bytes.skip(0, letter_or_digit) > 0 { (digits, rest) } else { ("{digits}X", after_x) }
+}
+
+fn skip_empty_fraction(text: Str) -> Str {
+  (fraction, rest) = cut_digits(strip_any(text, points) else "")
+  if fraction is "0" | "00" and strip_any(rest, hyphens) is none { rest } else { text }
+}
+
+fn strip_any(text: Str, prefixes: [Text]) -> Str? {
+  prefix = try prefixes.first_where(prefix => text.starts_with(prefix))
+  text[prefix.size..]
+}

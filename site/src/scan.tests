@@ -1,0 +1,106 @@
+fn digits_in(line: Str) -> List<Text> { numbers_in(line).map(found => found.number.digits()) }
+
+test "a thirteen-digit number is found however it's written" {
+  line = each(
+    "9780141439518",
+    "978-0-14-143951-8",
+    "978 0 14 143951 8",
+    "9 780141 439518",
+    "978-0141439518",
+    "978\u{2011}0\u{2013}14\u{a0}143951-8",
+    "ISBN9780141439518",
+    "ISBN-13: \u{200e}978-0141439518",
+    "ISBN-13 978-0-14-143951-8",
+    `="9780141439518"`,
+    "'9780141439518",
+    "9780141439518.00",
+    "9,780,141,439,518",
+    "9.780.141.439.518,00",
+    "9.780141439518E+12",
+    "9.780141439518000000e+12",
+  )
+  expect digits_in(line) == ["9780141439518"]
+}
+
+test "a ten-digit number may end in X" {
+  line =
+    each("038549081X", "038549081x", "0-385-49081-X", "0 385 49081 X", "example.com/dp/038549081X/")
+  expect digits_in(line) == ["038549081X"]
+  expect digits_in(each("141439513 X-Men", "141439513x2")) == ["141439513"]
+}
+
+test "a number isn't joined to the numbers beside it" {
+  expect digits_in("1984 9780451524935 2027") == ["9780451524935"]
+  expect digits_in("Fahrenheit 451 1451673310 12.99") == ["1451673310"]
+  expect digits_in("Catch-22-0684833395") == ["0684833395"]
+  expect digits_in("12 61120081") == ["61120081"]
+  expect digits_in("3,9.78014E+12,480") == ["978014???????"]
+  expect digits_in("0141439513 0451524934,0-06-112008-1")
+    == ["0141439513", "0451524934", "0061120081"]
+}
+
+test "dates, prices and titles aren't book numbers" {
+  expect digits_in(
+    each(
+      "2027-01-08",
+      "08.01.2027",
+      "1914-1918",
+      "$12.99",
+      "20,000 Leagues",
+      "1Q84",
+      "2e3",
+      "1.5E+99",
+    )
+  ) == []
+}
+
+test "scientific notation keeps only the digits that it shows" {
+  expect digits_in(each("9.78014E+12", "9,78014E+12", "9.78014e12", "9.78014E+012"))
+    == ["978014???????"]
+  expect digits_in("1E+13") == ["1?????????????"]
+  expect digits_in("1.4144E+08") == ["14144????"]
+}
+
+test "zeros that a spreadsheet put back count as lost digits" {
+  line = each(
+    "9780330000000",
+    "9,780,330,000,000",
+    "9 780 330 000 000",
+    "9780330000000.00",
+    "9.780330000000E+12",
+  )
+  expect digits_in(line) == ["978033???????"]
+  expect digits_in("978-0-330-00000-0") == ["9780330000000"]
+}
+
+test "a hyphenated number with a digit too few or too many is still found" {
+  expect digits_in("978-0-14-14395-8") == ["978014143958"]
+  expect digits_in("978-0-14-1439551-8") == ["97801414395518"]
+  expect digits_in("0-14-1439551-3") == ["01414395513"]
+}
+
+test "any mix of digits and marks is scanned without a panic" (picks: List<u8>) {
+  pieces = [
+    "978",
+    "0",
+    "0000",
+    "14",
+    "143951",
+    "-",
+    " ",
+    ".",
+    ",",
+    "E+",
+    "12",
+    "X",
+    "é",
+    "\u{2013}",
+  ]
+  line = picks.map(pick => pieces[Int(pick) % pieces.size]).join("")
+  var end = 0
+  for found in numbers_in(line) {
+    expect end <= found.start < found.end <= line.size
+    if found.number is :rounded(rounded) { expect rounded.bounds().0 < rounded.bounds().1 }
+    end = found.end
+  }
+}
