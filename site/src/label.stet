@@ -1,0 +1,104 @@
+// Reads a book's title from the words around its number, and compares titles.
+import unicode
+
+const dividers: List<Text> = ["|", ";", " / ", " - ", " – ", " — "]
+const small_words: List<Text> = ["a", "an", "and", "by", "of", "the"]
+
+// `details` is whatever else the line says, such as an author or a shelf mark.
+pub data Label { title: Text, details: Text, title_words: List<Text>, words: List<Text> }
+
+// `parts` are the pieces of a line that are left when its numbers are cut out.
+pub fn read(parts: [Str]) -> Label {
+  has_tabs = parts.any(part => part.has('\t'))
+  var cells = parts
+    .flat_map(part => if has_tabs { split_at_tabs(part) } else { split_prose(part) })
+    .map(cell => tidy(cell))
+    .filter(cell => not words_of(cell).is_empty())
+  if not cells.is_empty() and is_row_number(cells[0]) { _ = cells.remove(0) }
+
+  title = without_row_number(cells.first() else "")
+  details = cells[min(1, cells.size)..].join(" · ")
+
+  // One list often has a subtitle or a series that the other leaves out.
+  main_title = title.cut(':').0.cut('(').0
+  Label {
+    title,
+    details,
+    title_words: key_words(main_title),
+    words: key_words("{title} {details}"),
+  }
+}
+
+// Each title has to be found on the other's line, so that "Dune" isn't taken for "Dune Messiah",
+// while it doesn't matter whether the author has a column to herself.
+pub fn Label.agrees_with(self, other: Label) -> Bool {
+  not @title_words.is_empty()
+    and not other.title_words.is_empty()
+    and @title_words.all(word => other.words.has(word))
+    and other.title_words.all(word => @words.has(word))
+}
+
+// Whether a line names a spreadsheet's columns.
+pub fn is_heading(line: Str) -> Bool {
+  split_prose(line).any(cell => words_of(cell).join("") is "title" | "isbn" | "isbn10" | "isbn13")
+}
+
+fn split_at_tabs(text: Str) -> List<Text> { text.split_text("\t").map(cell => Text(cell)) }
+
+// A comma with a space after it belongs to a title, and so does the one in "20,000". Any other
+// divides the cells of a CSV file.
+fn split_prose(text: Str) -> List<Text> {
+  var marked = ""
+  for index, piece in text.split_text(",") {
+    if index > 0 {
+      marked += if piece.starts_with(" ") or piece.starts_with("000") { "," } else { "\t" }
+    }
+
+    marked += piece
+  }
+
+  for divider in dividers { marked = marked.replace(divider, "\t") }
+  split_at_tabs(marked)
+}
+
+// Takes off the quotes, the brackets and the word "ISBN" that stood next to a number.
+fn tidy(cell: Str) -> Text {
+  var text = unicode.trim_where(cell, c => is_margin(c))
+  for tag in ["isbn-13", "isbn-10", "isbn13", "isbn10", "isbn"] {
+    if text.last_bytes(tag.size).equals_no_case_ascii(tag) { text = text[..text.size - tag.size] }
+  }
+
+  text = text.trim_suffix("(").trim_suffix("[").trim_prefix(")").trim_prefix("]")
+  unicode.trim_where(text, c => is_margin(c)).replace(`""`, `"`)
+}
+
+fn is_margin(c: Char) -> Bool {
+  c is ' ' | '"' | '=' | ',' | ';' | ':' | '|' | '-' | '*' | '/' | '•' | '–' | '—' | '\u{a0}' | '\r'
+    or unicode.is_default_ignorable(c)
+}
+
+fn is_row_number(text: Str) -> Bool {
+  text.size <= 3 and text.trim_suffix(".").trim_suffix(")").to_int() is not none
+}
+
+// "3. Emma" is the third book on a list, but "3 Men in a Boat" is a title.
+fn without_row_number(title: Str) -> Str {
+  (first, some(rest)) = title.cut(' ') else return title
+  if is_row_number(first) and first.to_int() is none { rest.trim() } else { title }
+}
+
+fn key_words(text: Str) -> List<Text> { words_of(text).filter(word => not small_words.has(word)) }
+
+// Returns the words in lower case, without their accents or apostrophes.
+fn words_of(text: Str) -> List<Text> {
+  var plain = ""
+  for c in unicode.nfkd(unicode.lower(text)).chars {
+    if unicode.is_letter(c) or unicode.is_digit(c) {
+      plain.push_char(c)
+    } else if c is not '\'' | '’' and unicode.mark_category(c) is none {
+      plain.push(' ')
+    }
+  }
+
+  plain.words().list().map(word => Text(word))
+}

@@ -1,0 +1,53 @@
+// A # stands for where a number was.
+fn label_of(line: Str) -> Label { read(line.split_text("#")) }
+
+test "the title is the first cell that isn't a number, however the cells are divided" {
+  label = label_of(
+    each(
+      "Emma\tJane Austen\t#",
+      "#\tEmma\t\tJane Austen",
+      "7\tEmma\t#\tJane Austen",
+      "Emma,Jane Austen,#",
+      `"Emma","Jane Austen",="#"`,
+      "Emma;Jane Austen;#",
+      "12. Emma — Jane Austen (ISBN: #)",
+      "• Emma / Jane Austen, ISBN-13 #",
+      "| Emma | Jane Austen | # |",
+    )
+  )
+  expect (label.title, label.details) == ("Emma", "Jane Austen")
+}
+
+test "a title keeps its own commas and numbers" {
+  title =
+    each("Girl, Woman, Other", "20,000 Leagues Under the Sea", "1984", "3 Men in a Boat", "雪国")
+  expect label_of("{title},#").title == title
+}
+
+expect label_of(each("#", "1. #", "ISBN #, #")).title == ""
+
+test "titles agree despite case, accents, subtitles and where the author is" {
+  (one, other) = each(
+    ("The Handmaid’s Tale", "Handmaids tale, The"),
+    ("Les Misérables", "LES MISERABLES\tHugo"),
+    ("Sapiens: A Brief History", "Sapiens"),
+    ("Emma by Jane Austen", "Emma\tAusten, Jane\tFIC AUS"),
+  )
+  expect label_of(one).agrees_with(label_of(other)) and label_of(other).agrees_with(label_of(one))
+}
+
+test "sharing an author, a word or nothing at all isn't agreeing" {
+  (one, other) = each(
+    ("Emma\tJane Austen", "Persuasion\tJane Austen"),
+    ("Dune", "Dune Messiah"),
+    ("#", "#"),
+    ("Emma", "#"),
+  )
+  expect not label_of(one).agrees_with(label_of(other))
+  expect not label_of(other).agrees_with(label_of(one))
+}
+
+test "a heading is known by a whole cell" {
+  expect is_heading(each("Book\tAuthor\tISBN-13", "title,author", "ISBN"))
+  expect not is_heading("Emma (no ISBN)")
+}
