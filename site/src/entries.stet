@@ -1,0 +1,106 @@
+// Turns a pasted list into entries: one for each book number, and one for each line that has none.
+import codec
+import sha256
+import ./isbn
+import ./label { Label }
+import ./number { Number }
+import ./scan { Found }
+
+// The reader's decisions are filed under `id`, so it stays the same when other lines come and go.
+// `line` counts from 1, and `start` is where `written` begins in that line's bytes.
+pub data Entry {
+  key id: Text,
+  line: Size,
+  start: Size,
+  written: Text,
+  number: Number,
+  label: Label,
+}
+
+pub fn read(text: Str) -> List<Entry> {
+  var entries = List<Entry>()
+  for index, line in text.lines() { entries.append(read_line(line, index + 1)) }
+  tie_to_list(edit entries, text)
+  number_repeats(edit entries)
+  entries
+}
+
+// Returns what to call an entry in a sentence.
+pub fn Entry.name(self) -> Text {
+  if @label.title.is_empty() { "line {@line}" } else { @label.title }
+}
+
+fn read_line(text: Str, line: Size) -> List<Entry> {
+  numbers = scan.numbers_in(text)
+  words = label.read(parts_between(text, numbers))
+  if numbers.is_empty() {
+    if words.title.is_empty() or label.is_heading(text) { return [] }
+    return [Entry { id: text.trim(), line, start: 0, written: "", number: :missing, label: words }]
+  }
+
+  // A line with no title is just a run of numbers, and each of those is a book of its own.
+  wanted = if words.title.is_empty() { numbers } else { without_extras(numbers) }
+  wanted.map(found => {
+    written = text[found.start..found.end]
+    id = "{text.trim()}\n{written}"
+    Entry { id, line, start: found.start, written, number: found.number, label: words }
+  })
+}
+
+fn parts_between(text: Str, numbers: [Found]) -> List<Str> {
+  var parts = List<Str>(), from: Size = 0
+  for found in numbers {
+    parts.push(text[from..found.start])
+    from = found.end
+  }
+
+  parts.push(text[from..])
+  parts
+}
+
+// A book's row often has a barcode too, or a second column with the other form of its number.
+fn without_extras(numbers: [Found]) -> List<Found> {
+  likely = numbers.filter(found => is_likely_isbn(found.number))
+  if likely.is_empty() { return numbers }
+  likely.filter(found => not likely.any(other => is_worse_copy(found.number, other.number)))
+}
+
+fn is_likely_isbn(number: Number) -> Bool {
+  match number {
+    :wrong_length(digits) => digits.size == 9 or isbn.has_book_prefix(digits)
+    :wrong_prefix(_) => false
+    else => true
+  }
+}
+
+fn is_worse_copy(number: Number, better: Number) -> Bool {
+  match (number, better) {
+    (:lost_zeros(_, restored), :intact(_, book)) => restored == book
+    (:rounded(rounded), :intact(_, book) | :lost_zeros(_, book)) => rounded.could_be(book)
+    else => false
+  }
+}
+
+// A rounded number with no title could be another book on another list, so a decision about it
+// holds only for this very text.
+fn tie_to_list(edit entries: List<Entry>, text: Str) {
+  if not entries.any(is_anonymous) { return }
+  fingerprint = codec.hex(sha256.sha256(text))
+  for edit entry in entries {
+    if is_anonymous(entry) { entry.id += "\n{fingerprint}" }
+  }
+}
+
+fn is_anonymous(entry: Entry) -> Bool {
+  entry.number is :rounded(_) and entry.label.title.is_empty()
+}
+
+// Two entries that read the same may be different books, and each needs its own approval.
+fn number_repeats(edit entries: List<Entry>) {
+  var counts = Map<Text, Int>()
+  for edit entry in entries {
+    count = (counts.get(entry.id) else 0) + 1
+    counts[entry.id] = count
+    entry.id += "\n{count}"
+  }
+}

@@ -1,0 +1,36 @@
+fn outline(text: Str) -> List<Text> {
+  read(text).map(entry => "{entry.line} {entry.label.title} [{entry.written}]")
+}
+
+test "headings and blank lines are passed over, but a title with no number isn't" {
+  text = "Title\tISBN\r\nEmma\t0-14-143958-0\r\n\r\n-----\r\nPersuasion\t\r\n"
+  expect outline(text) == ["2 Emma [0-14-143958-0]", "5 Persuasion []"]
+  expect outline("") == []
+}
+
+test "a barcode, or a worse copy of the same number, isn't a second book" {
+  expect outline("Emma\t31234000567891\t0141439580\t9.78014E+12") == ["1 Emma [0141439580]"]
+  expect outline("Emma\t141439580\t9780141439587") == ["1 Emma [9780141439587]"]
+  expect outline("Emma\t141439580\t9.78014E+12") == ["1 Emma [141439580]"]
+}
+
+test "a damaged number that may be another book is kept" {
+  expect outline("Emma\t0141439580\t9.78045E+12").size == 2
+  expect outline("0141439580, 9.78014E+12, 1234567").size == 3
+  expect outline("Emma\t1234567") == ["1 Emma [1234567]"]
+}
+
+test "an entry keeps its id when it moves, but not when it's changed" {
+  id = read("Emma\t9.78014E+12")[0].id
+  expect read("Persuasion\nEmma\t9.78014E+12")[1].id == id
+  expect read(each("Emma\t9.78015E+12", "Persuasion\t9.78014E+12"))[0].id != id
+}
+
+test "entries that read the same have different ids" {
+  entries = read(each("Poems\t9.78014E+12\nPoems\t9.78014E+12", "9.78E+12 9.78E+12", "Emma\nEmma"))
+  expect entries[0].id != entries[1].id
+}
+
+test "a rounded number with no title has another id on another list" {
+  expect read("9.78014E+12\n0451524934")[0].id != read("9.78014E+12\n0061120081")[0].id
+}
