@@ -1,0 +1,70 @@
+// Sorts the entries into the books to borrow, the books to request and those that need another
+// look.
+import json { Json }
+import ./catalog { Catalog }
+import ./entries { Entry }
+import ./isbn { Isbn }
+
+pub type Decision = approved(book: Isbn) | typed(book: Isbn) | set_aside
+pub Decision is Json
+
+// What the reader has decided, by each entry's id.
+pub type Decisions = Map<Text, Decision>
+
+// Each book has the entries that name it. Since a book is a key, it can't be listed twice.
+pub type Books = Map<Isbn, List<Entry>>
+
+pub data Lists { borrow: Books, request: Books, doubtful: List<Entry>, set_aside: List<Entry> }
+
+pub fn sort(entries: [Entry], decisions: Decisions, catalog: Catalog) -> Lists {
+  claim every book: Isbn {
+    result.borrow.has(book) == (catalog.holds(book) and is_wanted(book, entries, decisions))
+  }
+
+  claim every book: Isbn {
+    result.request.has(book) == (not catalog.holds(book) and is_wanted(book, entries, decisions))
+  }
+
+  // Nobody is told both to borrow a book and to ask for it.
+  claim every book, _ in result.borrow { not result.request.has(book) }
+
+  // No entry goes missing, unless the reader set it aside herself.
+  claim every entry in entries {
+    match book_of(entry, decisions) {
+      some(book) => result.borrow.has(book) or result.request.has(book)
+      none => result.doubtful.has(entry) or decisions.get(entry.id) == :set_aside
+    }
+  }
+
+  var borrow: Books = Map(), request: Books = Map()
+  for entry in entries {
+    book = book_of(entry, decisions) else continue
+    edit books = if catalog.holds(book) { borrow } else { request }
+    books.get_or_insert(book, []).push(entry)
+  }
+
+  doubtful =
+    entries.filter(entry => entry.number.intact_book() is none and not decisions.has(entry.id))
+  set_aside = entries.filter(entry => decisions.get(entry.id) == :set_aside)
+  Lists { borrow, request, doubtful, set_aside }
+}
+
+pub fn book_of(entry: Entry, decisions: Decisions) -> Isbn? {
+  // A damaged number never becomes a book unless the reader has had her say.
+  claim if entry.number is not :intact(_, _) and not decisions.has(entry.id) { result is none }
+
+  match decisions.get(entry.id) {
+    some(:approved(book) | :typed(book)) => book
+    some(:set_aside) => none
+    none => entry.number.intact_book()
+  }
+}
+
+// A book is wanted if the reader chose it for an entry, or its number is intact and she let it be.
+spec fn is_wanted(book: Isbn, entries: [Entry], decisions: Decisions) -> Bool {
+  any entry in entries {
+    decisions.get(entry.id) == :approved(book)
+      or decisions.get(entry.id) == :typed(book)
+      or (not decisions.has(entry.id) and entry.number is :intact(_, written) and written == book)
+  }
+}

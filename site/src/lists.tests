@@ -1,0 +1,36 @@
+const emma: Isbn = "9780141439587"
+const circe: Isbn = "9780316556347"
+
+fn lines_of(books: Books) -> List<(Text, List<Size>)> {
+  books.map((book, named) => (Text(book), named.map(entry => entry.line)))
+}
+
+test "both forms of a number are one book, on the list that suits it" {
+  reading = entries.read("0141439580\n0316556343\n978-0-14-143958-7\n9780316556347")
+  sorted = sort(reading, Map(), Catalog(each("0141439580", "9780141439587")))
+  expect lines_of(sorted.borrow) == [(emma, [1, 3])]
+  expect lines_of(sorted.request) == [(circe, [2, 4])]
+  expect sorted.doubtful == []
+}
+
+test "even an obvious repair waits for approval, entry by entry" {
+  reading = entries.read("Emma\t141439580\nEmma\t141439580")
+  catalog = Catalog("Emma\t0141439580")
+  expect sort(reading, Map(), catalog).doubtful == reading
+
+  var decisions: Decisions = Map()
+  decisions[reading[1].id] = :approved(emma)
+  sorted = sort(reading, decisions, catalog)
+  expect lines_of(sorted.borrow) == [(emma, [2])]
+  expect sorted.doubtful == [reading[0]]
+}
+
+test "a typed number is listed, and an entry that's set aside isn't" {
+  reading = entries.read("Circe\nSnacks")
+  var decisions: Decisions = Map()
+  decisions[reading[0].id] = :typed(circe)
+  decisions[reading[1].id] = :set_aside
+  sorted = sort(reading, decisions, Catalog(""))
+  expect lines_of(sorted.request) == [(circe, [1])]
+  expect sorted.set_aside == [reading[1]] and sorted.doubtful == []
+}
