@@ -74,10 +74,10 @@ fn read_thousands(text: Str) -> (Number, Str)? {
 // beside it, so digits are joined across one only if that gives them the very shape of an ISBN.
 fn read_grouped(text: Str) -> (Number, Str)? {
   (first, after_first) = cut_group(text)
-  var digits: Text = first, rest = after_first, groups = 1
-  var has_spaces = false, has_hyphens = false
+  var digits: Text = copy first, rest = after_first, groups = 1
+  var has_spaces = false, has_hyphens = false, has_ended = first.ends_with("X")
   var longest: (Number, Str)? = none
-  while digits.size < 14 and not digits.ends_with("X") {
+  while digits.size < 14 and not has_ended {
     after_hyphen = strip_any(rest, hyphens)
     (group, after_group) = cut_group(after_hyphen else strip_any(rest, spaces) else "")
     if group.is_empty() or (group.size >= 10 and not isbn.has_book_prefix(digits)) { break }
@@ -85,6 +85,7 @@ fn read_grouped(text: Str) -> (Number, Str)? {
     digits += group
     rest = after_group
     groups += 1
+    has_ended = group.ends_with("X")
 
     if has_isbn_shape(digits, groups) or (not has_spaces and 9 <= digits.size <= 14) {
       longest = (number.from_digits(digits, has_hyphens), rest)

@@ -1,0 +1,66 @@
+// The two fields that the lists are pasted into.
+import extra/code_view
+import ./desk
+import ./entries { Entry }
+import ./example
+
+pub view PasteBoxes() {
+  <div class="boxes">
+    <PasteBox
+      title="Reading list"
+      hint="Paste your club's list here, one book to a line. Titles help, but numbers alone will do."
+      text={desk.reading_text}
+      summary={desk.reading.size.with_noun("entry", "entries")}
+      is_example={desk.reading_text == example.reading}
+      damaged={desk.reading.filter(entry => entry.number.intact_book() is none)}
+      on.change={desk.set_reading(value)}
+    />
+    <PasteBox
+      title="Library holdings"
+      hint="Paste the library's list here. Its numbers can have ten digits or thirteen."
+      text={desk.holdings_text}
+      summary={desk.holdings.book_count().with_noun("book", "books")}
+      is_example={desk.holdings_text == example.holdings}
+      damaged={desk.holdings.damaged}
+      on.change={desk.set_holdings(value)}
+    />
+  </div>
+}
+
+view PasteBox(
+  title: Str,
+  hint: Str,
+  text: Str,
+  summary: Str,
+  is_example: Bool,
+  damaged: [Entry],
+  on.change: Text,
+) {
+  // The field can only edit a var of this file's, so that's kept in step with the desk's text.
+  var draft: Text = text
+
+  task follow_desk {
+    restart on text
+
+    @draft = text
+  }
+
+  <section class="box" aria-label={title}>
+    <header class="row">
+      <h2>{title}</h2>
+      <span class="summary muted">{summary}</span>
+      if is_example { <span class="badge">"Example"</span> }
+    </header>
+    <code_view.CodeField
+      aria-label="{title} text"
+      placeholder={hint}
+      marks={damaged.map(mark)}
+      value={edit @draft}
+      on.input={on.change(value)}
+    />
+  </section>
+}
+
+fn mark(entry: Entry) -> code_view.Mark {
+  code_view.Mark { line: entry.line, start: entry.start, end: entry.start + entry.written.size }
+}
