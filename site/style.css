@@ -19,3 +19,6 @@ html, body { background: var(--paper) }
 h1, h2, h3 { font-family: var(--font-heading); letter-spacing: 0 }
 
 .isbn { font-family: var(--font-digits); font-size: 0.9em; white-space: nowrap }
+
+.panel-header { display: flex; flex-wrap: wrap; align-items: end; justify-content: space-between; gap: 0.75rem }
+.panel-header h2 { font-size: 1.5rem }

@@ -1,5 +1,6 @@
 import site
 import ./paste_boxes { PasteBoxes }
+import ./shelves { Shelves }
 import ./stages { Stages }
 
 const config = site.Config { base: "./" }
@@ -18,5 +19,6 @@ view Page() {
   <main>
     <PasteBoxes/>
     <Stages/>
+    <Shelves/>
   </main>
 }

@@ -2,12 +2,18 @@
 import ./catalog { Catalog }
 import ./entries
 import ./example
+import ./listing
+import ./lists { Decisions }
 
 pub var reading_text: Text = example.reading
 pub var holdings_text: Text = example.holdings
+pub var decisions: Decisions = Map()
 
 pub live reading = entries.read(@reading_text)
 pub live holdings = Catalog(@holdings_text)
+pub live sorted = lists.sort(@reading, @decisions, @holdings)
+pub live to_borrow = listing.rows(@sorted.borrow, @decisions, @holdings)
+pub live to_request = listing.rows(@sorted.request, @decisions, @holdings)
 
 pub fn set_reading(text: Str) { @reading_text = text }
 

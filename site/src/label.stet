@@ -29,6 +29,10 @@ pub fn read(parts: [Str]) -> Label {
   }
 }
 
+pub fn Label.in_full(self) -> Text {
+  if @details.is_empty() { @title } else { "{@title} · {@details}" }
+}
+
 // Each title has to be found on the other's line, so that "Dune" isn't taken for "Dune Messiah",
 // while it doesn't matter whether the author has a column to herself.
 pub fn Label.agrees_with(self, other: Label) -> Bool {

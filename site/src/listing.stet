@@ -1,0 +1,53 @@
+// The rows of a finished list, as they're shown and exported.
+import fields
+import ./catalog { Catalog }
+import ./entries { Entry }
+import ./isbn { Isbn }
+import ./label { Label }
+import ./lists { Books, Decisions }
+
+// `at_library` is what the holdings say about the book, such as its shelf mark.
+pub data Row {
+  key book: Isbn,
+  title: Text,
+  details: Text,
+  at_library: Text,
+  lines: Text,
+  is_repaired: Bool,
+}
+
+pub Row is fields.Fields
+
+pub fn rows(books: Books, decisions: Decisions, catalog: Catalog) -> List<Row> {
+  claim result.map(row => row.book) == books.keys()
+
+  books.map((book, named) => row(book, named, decisions, catalog))
+}
+
+fn row(book: Isbn, named: [Entry], decisions: Decisions, catalog: Catalog) -> Row {
+  own = copy named.first_where(entry => not entry.label.title.is_empty())?.label
+  held = catalog.row_for(book)?.label
+  Row {
+    book,
+    title: own?.title else held?.title else "",
+    details: own?.details else "",
+    at_library: held.map(label => library_note(label, own)) else "",
+    lines: line_numbers(named),
+    is_repaired: named.any(entry => decisions.has(entry.id)),
+  }
+}
+
+// The library's title is given only if it isn't the reader's, so that a wrong number stands out.
+fn library_note(held: Label, own: Label?) -> Text {
+  if own is some(label) and not label.agrees_with(held) { held.in_full() } else { held.details }
+}
+
+// Returns "line 4", or "lines 4, 15".
+pub fn line_numbers(named: [Entry]) -> Text {
+  var lines = List<Text>()
+  for entry in named {
+    if lines.last() != "{entry.line}" { lines.push("{entry.line}") }
+  }
+
+  "{if lines.size == 1 { "line" } else { "lines" }} {lines.join(", ")}"
+}

@@ -1,0 +1,13 @@
+import test_tabs { BrowserTab, css, open_tab }
+
+pub fn open_with(reading: Str, holdings: Str) -> BrowserTab {
+  tab = open_tab("/")
+  tab.type("Reading list text", reading)
+  tab.type("Library holdings text", holdings)
+  tab
+}
+
+// Returns how many need another look, how many there are to borrow and how many to request.
+pub fn counts(tab: BrowserTab) -> Text { tab.texts(css(".count")).join(" ") }
+
+pub fn open_shelf(tab: BrowserTab, name: Str) { tab.click(css(".shelf.{name}")) }
