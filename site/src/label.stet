@@ -42,6 +42,11 @@ pub fn Label.agrees_with(self, other: Label) -> Bool {
     and other.title_words.all(word => @words.has(word))
 }
 
+// A line that has no title neither agrees nor differs.
+pub fn Label.differs_from(self, other: Label) -> Bool {
+  not @title.is_empty() and not other.title.is_empty() and not @agrees_with(other)
+}
+
 // Whether a line names a spreadsheet's columns.
 pub fn is_heading(line: Str) -> Bool {
   split_prose(line).any(cell => words_of(cell).join("") is "title" | "isbn" | "isbn10" | "isbn13")

@@ -12,7 +12,7 @@ pub view PasteBoxes() {
       text={desk.reading_text}
       summary={desk.reading.size.with_noun("entry", "entries")}
       is_example={desk.reading_text == example.reading}
-      damaged={desk.reading.filter(entry => entry.number.intact_book() is none)}
+      damaged={desk.damaged}
       on.change={desk.set_reading(value)}
     />
     <PasteBox

@@ -2,6 +2,7 @@
 import widgets/tabs
 import ./book_list { BorrowList, RequestList }
 import ./desk
+import ./review { Review }
 
 // A shelf has room for about this many spines.
 const max_spines = 24
@@ -27,7 +28,7 @@ pub view Shelves() {
     </tabs.Tabs>
     <tabs.Panel id="shelves">
       match @open {
-        :doubtful => {}
+        :doubtful => <Review/>
         :borrow => <BorrowList/>
         :request => <RequestList/>
       }

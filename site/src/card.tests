@@ -1,0 +1,74 @@
+import test_tabs { css, open_tab }
+import ./page_helpers { counts, open_shelf, open_with }
+
+with test_tabs
+
+const penguins = "Emma\t9780141439587\nJane Eyre\t0141441143"
+
+test "each of the example's damaged entries has a card that names the damage" {
+  tab = open_tab("/")
+  expect tab.texts(css(".entry header .badge")) == [
+    "Rounded", "Too short", "Fails its check", "Fails its check", "Too short", "Rounded",
+    "No number",
+  ]
+  expect tab.texts(css(".source"))[0] == "Line 2 · Charlotte Brontë · 9.78014E+12"
+}
+
+test "a repair shows what it changes, waits for approval and can be undone" {
+  tab = open_with("Emma\t9780141493587", penguins)
+  expect tab.texts(css(".changed .was")) == ["9", "3"]
+  expect tab.texts(css(".changed .now")) == ["3", "9"]
+  expect tab.is_visible("Two digits have changed places.")
+  expect counts(tab) == "1 0 0"
+
+  tab.click("Approve 978-0141439587 for Emma")
+  expect counts(tab) == "0 1 0"
+  expect tab.texts(css(".fate")) == ["978-0141439587 is on your borrowing list."]
+  expect tab.is_visible("All settled. Your lists are ready on the other two shelves.")
+  expect tab.is_focused(css(".entry"))
+
+  tab.click("Undo Emma")
+  expect counts(tab) == "1 0 0"
+}
+
+test "a double click settles just the card that it began on" {
+  tab = open_tab("/")
+  tab.double_click("Approve 978-0385474542 for Things Fall Apart")
+  expect counts(tab) == "6 6 5"
+  expect tab.texts(css(".fate")) == ["978-0385474542 is among your purchase suggestions."]
+  expect tab.is_visible("1 of 7 settled.") and tab.is_visible("5 repairs for you to judge")
+}
+
+test "a rounded number's other possibilities are marked, and can be chosen" {
+  tab = open_with("Jane Eyre\t9.78014E+12", penguins)
+  tab.click(css(".entry summary", text: "1 other possibility"))
+  expect tab.texts(css(".holding"))
+    == ["The library has Jane Eyre", "The library has Emma Different title"]
+  tab.click("Approve 978-0141439587 for Jane Eyre")
+  open_shelf(tab, "borrow")
+  expect tab.texts(css(".thirteen")) == ["978-0141439587"]
+  expect tab.texts(css(".at-library")) == ["Emma"]
+}
+
+test "lost digits stay lost when no holding fits, and the entry can be set aside" {
+  tab = open_with(each("9.78033E+12", "9780330000000"), penguins)
+  expect tab.texts(css(".tile")).join("") == "978033???????"
+  expect tab.count(css(".approve")) == 0 and counts(tab) == "1 0 0"
+  tab.click("Set aside line 1")
+  expect counts(tab) == "0 0 0" and tab.is_visible("This entry is on neither list.")
+}
+
+test "an approval follows its line, and doesn't pass to another with the same digits" {
+  tab = open_with("Emma\t9.78014E+12", penguins)
+  tab.click("Approve 978-0141439587 for Emma")
+  tab.type("Reading list text", "Jane Eyre\t9.78014E+12\nEmma\t9.78014E+12")
+  expect tab.texts(css(".doubtful .spine")) == ["Jane Eyre"]
+  expect tab.texts(css(".borrow .spine")) == ["Emma"]
+}
+
+test "a long list of cards is shown twenty at a time" {
+  tab = open_with("Persuasion\n".repeat(23), "")
+  expect tab.count(css(".entry")) == 20
+  tab.click("Show more (3 left)")
+  expect tab.count(css(".entry")) == 23
+}

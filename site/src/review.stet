@@ -1,0 +1,44 @@
+// The entries that need another look.
+import ./card { Card }
+import ./desk
+
+const cards_at_a_time = 20
+
+// A card stays where it is once it's settled, so that the next one doesn't slide under the pointer.
+pub view Review() {
+  var limit = cards_at_a_time
+  live shown = desk.damaged[..min(@limit, desk.damaged.size)]
+
+  <section class="stack">
+    <header class="panel-header">
+      <hgroup><h2>"Entries that need another look"</h2><Progress/></hgroup>
+    </header>
+    if desk.reading.is_empty() {
+      <p class="empty">"Paste a reading list above, and any damaged numbers will turn up here."</p>
+    } else if desk.damaged.is_empty() {
+      <p class="empty">"Every number on your list is valid, so there's nothing to repair."</p>
+    }
+    <div class="cards">
+      for entry in @shown { <Card entry={entry}/> }
+    </div>
+    if desk.damaged.size > @limit {
+      <button on.click={@limit += cards_at_a_time}>
+        "Show more ({desk.damaged.size - @limit} left)"
+      </button>
+    }
+  </section>
+}
+
+view Progress() {
+  live settled = desk.damaged.size - desk.sorted.doubtful.size
+
+  <p class="progress">
+    if @settled == 0 {
+      "No repair goes on a list until you approve it."
+    } else if desk.sorted.doubtful.is_empty() {
+      "All settled. Your lists are ready on the other two shelves."
+    } else {
+      "{@settled} of {desk.damaged.size} settled."
+    }
+  </p>
+}

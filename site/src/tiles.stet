@@ -1,0 +1,25 @@
+// Numbers drawn a digit at a time, so that it's plain which digits a repair would change.
+import ./explain
+import ./guesses { Guess }
+import ./number { Number }
+
+pub view Comparison(number: Number, guess: Guess) {
+  <div class="tiles" role="img" aria-label="{number.digits()} would become {guess.digits}">
+    <div class="legend"><span>"Yours"</span><span>"Guess"</span></div>
+    for index, column in explain.compare(number, guess) key index {
+      <div class="column" class.changed={column.was != column.now}>
+        <span class="tile was">"{column.was}"</span>
+        <span class="tile now">"{column.now}"</span>
+      </div>
+    }
+  </div>
+}
+
+pub view Remains(number: Number) {
+  <div class="tiles" role="img" aria-label={number.digits()}>
+    <div class="legend"><span>"Yours"</span></div>
+    for index, digit in number.digits().char_list() key index {
+      <div class="column" class.changed={digit == '?'}><span class="tile was">"{digit}"</span></div>
+    }
+  </div>
+}
