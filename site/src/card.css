@@ -22,7 +22,7 @@ header {
 
 h3 { font-size: 1.3rem }
 h3, p { margin: 0 }
-footer { margin-top: auto }
+footer { align-items: start; margin-top: auto; padding-top: 0.7rem; border-top: 1px solid var(--rule) }
 details { border: 0; padding: 0 }
 summary { padding-block: 0.2rem; color: var(--primary-text) }
 

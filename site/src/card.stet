@@ -1,4 +1,5 @@
 // One damaged entry, drawn as a catalog card, with the guesses at what it was.
+import ./correction { Correction }
 import ./desk
 import ./entries { Entry }
 import ./explain
@@ -44,8 +45,9 @@ view Choices(entry: Entry) {
   }
   if @offered.size > 1 { <OtherOffers entry={entry} others={@offered[1..]}/> }
   <footer class="row">
+    <Correction entry={entry}/>
     <button
-      class="ghost small end"
+      class="ghost end"
       aria-label="Set aside {entry.name()}"
       on.click={if is_deliberate(event) { desk.decide(entry, :set_aside) }}
     >

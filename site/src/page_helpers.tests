@@ -2,9 +2,14 @@ import test_tabs { BrowserTab, css, open_tab }
 
 pub fn open_with(reading: Str, holdings: Str) -> BrowserTab {
   tab = open_tab("/")
-  tab.type("Reading list text", reading)
-  tab.type("Library holdings text", holdings)
+  paste_over(tab, "Reading list text", reading)
+  paste_over(tab, "Library holdings text", holdings)
   tab
+}
+
+pub fn paste_over(tab: BrowserTab, field: Str, text: Str) {
+  tab.type(field, "")
+  tab.paste(field, text)
 }
 
 // Returns how many need another look, how many there are to borrow and how many to request.
