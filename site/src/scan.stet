@@ -71,7 +71,7 @@ fn read_thousands(text: Str) -> (Number, Str)? {
 }
 
 // Reads "978-0-14-143951-8", or "0 14 143951 3". A space also parts a number from a year or a price
-// beside it, so digits are joined across one only if that gives them the very shape of an ISBN.
+// beside it, so digits are joined across one only if that gives them the shape of an ISBN.
 fn read_grouped(text: Str) -> (Number, Str)? {
   (first, after_first) = cut_group(text)
   var digits: Text = copy first, rest = after_first, groups = 1
@@ -81,6 +81,9 @@ fn read_grouped(text: Str) -> (Number, Str)? {
     after_hyphen = strip_any(rest, hyphens)
     (group, after_group) = cut_group(after_hyphen else strip_any(rest, spaces) else "")
     if group.is_empty() or (group.size >= 10 and not isbn.has_book_prefix(digits)) { break }
+
+    // What follows a long unspaced run is a count of copies, say, and not its missing digit.
+    if after_hyphen is none and not has_spaces and digits.size >= 9 { break }
     if after_hyphen is none { has_spaces = true } else { has_hyphens = true }
     digits += group
     rest = after_group
@@ -96,7 +99,11 @@ fn read_grouped(text: Str) -> (Number, Str)? {
 }
 
 fn has_isbn_shape(digits: Str, groups: Int) -> Bool {
-  if isbn.has_book_prefix(digits) { digits.size == 13 } else { digits.size == 10 and groups == 4 }
+  if isbn.has_book_prefix(digits) {
+    digits.size is 12 | 13
+  } else {
+    digits.size == 10 and groups == 4
+  }
 }
 
 // Reads "9780141439518", or "9780141439518.00".

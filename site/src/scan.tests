@@ -79,6 +79,11 @@ test "a hyphenated number with a digit too few or too many is still found" {
   expect digits_in("0-14-1439551-3") == ["01414395513"]
 }
 
+test "a number that's a digit short isn't completed by its neighbor" {
+  line = each("978014143951 8 copies", "978-0-14-143951 8 copies", "978 0 14 143951")
+  expect digits_in(line) == ["978014143951"]
+}
+
 test "any mix of digits and marks is scanned without a panic" (picks: List<u8>) {
   pieces = [
     "978",
