@@ -1,4 +1,5 @@
 import site
+import widgets/toasts
 import ./paste_boxes { PasteBoxes }
 import ./shelves { Shelves }
 import ./stages { Stages }
@@ -21,4 +22,5 @@ view Page() {
     <Stages/>
     <Shelves/>
   </main>
+  <toasts.ToastList/>
 }

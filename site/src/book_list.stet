@@ -1,6 +1,9 @@
 // The borrowing list and the purchase suggestions.
+import icons { Icon }
 import extra/data_table { column }
+import widgets/toasts
 import ./desk
+import ./exports
 import ./isbn
 import ./listing { Row }
 
@@ -28,13 +31,44 @@ view BookList(title: Str, about: Str, empty: Str, rows: List<Row>) {
   <section class="stack">
     <header class="panel-header">
       <hgroup><h2>{title}</h2><p>{about}</p></hgroup>
+      if not rows.is_empty() { <ExportButtons title={title} rows={rows}/> }
     </header>
+    if not desk.sorted.doubtful.is_empty() {
+      <p class="unfinished status warning">
+        "This leaves out {desk.sorted.doubtful.size.with_noun("entry that needs", "entries that need")} another look."
+      </p>
+    }
     if rows.is_empty() {
       <p class="empty">{empty}</p>
     } else {
       <BookTable title={title} rows={rows}/>
     }
   </section>
+}
+
+view ExportButtons(title: Str, rows: List<Row>) {
+  action copy_list() {
+    skip if running
+
+    books = rows.size.with_noun("book", "books")
+    if await Clipboard.write(exports.as_text(rows)) {
+      toasts.show("Copied {books}.", kind: :success)
+    } else {
+      toasts.show("This browser wouldn't copy the list. Try downloading it.", kind: :error)
+    }
+  }
+
+  fn download() {
+    name = "{title.lower_ascii().replace(" ", "-")}.csv"
+    Files.download(Files.from_bytes(name, "text/csv", exports.as_csv(rows)))
+  }
+
+  <div class="row">
+    <button on.click={download()}><Icon name={icons.download}/>"Download CSV"</button>
+    <button class="primary" on.click={copy_list()}>
+      <Icon name={icons.clipboard}/>"Copy list"
+    </button>
+  </div>
 }
 
 view BookTable(title: Str, rows: List<Row>) {

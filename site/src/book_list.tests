@@ -31,3 +31,23 @@ test "a book that's listed in both forms has one row, with all that's known abou
   expect counts(tab) == "0 0 3"
   expect tab.is_visible("None of your books is among the holdings yet.")
 }
+
+test "each list is copied and downloaded without the guesses that haven't been approved" {
+  tab = open_with(
+    "Emma\tAusten, Jane\t0141439580\nJane Eyre\t141441143\nCirce\t0316556343",
+    "Emma\tFIC AUS\t9780141439587\nJane Eyre\t0141441143",
+  )
+  open_shelf(tab, "borrow")
+  expect tab.is_visible("This leaves out 1 entry that needs another look.")
+  tab.click("Copy list")
+  expect tab.copied() == "978-0141439587 — Emma — Austen, Jane — FIC AUS"
+  expect tab.is_visible("Copied 1 book.")
+
+  tab.click("Download CSV")
+  open_shelf(tab, "request")
+  tab.click("Download CSV")
+  expect tab.downloads().map(file => file.name)
+    == ["borrowing-list.csv", "purchase-suggestions.csv"]
+  expect tab.downloads().map(file => file.text().lines()[1..].join("\n"))
+    == [`978-0141439587,Emma,"Austen, Jane",FIC AUS`, "978-0316556347,Circe,,"]
+}

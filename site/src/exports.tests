@@ -1,0 +1,91 @@
+import ./catalog { Catalog }
+import ./entries
+import ./guesses
+import ./isbn { Isbn }
+import ./lists { Decisions }
+import ./scan
+
+type Form =
+  | thirteen
+  | ten
+  | hyphens
+  | zeros_dropped
+  | scientific
+  | zero_filled
+  | slipped
+  | cut_short
+
+const books: List<Isbn> = ["9780141439587", "9780330258647", "9780061120084", "9781635575637"]
+
+fn written_as(book: Isbn, form: Form) -> Text {
+  ten = isbn.ten_digit_form(book) else panic("these all begin with 978")
+  match form {
+    :thirteen => book
+    :ten => ten
+    :hyphens => "{book[..3]}-{book[3..4]}-{book[4..7]}-{book[7..12]}-{book[12..]}"
+    :zeros_dropped => ten[1..]
+    :scientific => "9.{book[1..6]}E+12"
+    :zero_filled => "{book[..6]}0000000"
+    :slipped => "{book[..4]}9{book[5..]}"
+    :cut_short => book[..12]
+  }
+}
+
+fn pasted(picks: [(u8, Form)]) -> Text {
+  picks
+    .map(((pick, form)) => "Book {pick % 4}\t{written_as(books[pick % 4], form)}\t31234000567891")
+    .join("\n")
+}
+
+// Reads both lists back from what's exported. Anything but a valid number shows up as "damaged".
+fn exported(
+  reading: Str,
+  decisions: Decisions,
+  catalog: Catalog,
+  write: fn([Row]) -> Text,
+) -> List<Text> {
+  sorted = lists.sort(entries.read(reading), decisions, catalog)
+  rows = listing.rows(sorted.borrow, decisions, catalog)
+    + listing.rows(sorted.request, decisions, catalog)
+  scan.numbers_in(write(rows)).map(found => Text(found.number.intact_book() else return "damaged"))
+}
+
+test "with nothing approved, just the intact books are exported, once each" (
+  picks: List<(u8, Form)>,
+) {
+  intact =
+    picks.filter(pick => pick.1 is :thirteen | :ten | :hyphens).map(pick => books[pick.0 % 4])
+  expected = books.filter(book => intact.has(book)).map(book => Text(book)).sorted()
+  catalog = Catalog("0141439580\n9780330258647")
+  expect exported(pasted(picks), Map(), catalog, as_text).sorted() == expected
+  expect exported(pasted(picks), Map(), catalog, as_csv).sorted() == expected
+}
+
+test "approving each first guess recovers every held book, whatever befell it" (
+  picks: List<(u8, Form)>,
+) {
+  catalog = Catalog(pasted([(0, :ten), (1, :thirteen), (2, :hyphens), (3, :ten)]))
+  var decisions: Decisions = Map()
+  for entry in entries.read(pasted(picks)) {
+    if entry.number is not :intact(_, _) {
+      decisions[entry.id] = :approved(guesses.for_entry(entry, catalog)[0].book)
+    }
+  }
+
+  expected = books.filter(book => picks.any(pick => books[pick.0 % 4] == book))
+  expect exported(pasted(picks), decisions, catalog, as_csv).sorted()
+    == expected.map(book => Text(book)).sorted()
+}
+
+test "a title can't run as a formula" {
+  row = Row {
+    book: books[0],
+    title: "@SUM(1)",
+    details: "",
+    at_library: "",
+    lines: "",
+    is_repaired: false,
+  }
+
+  expect as_csv([row]).contains("'@SUM(1)")
+}
