@@ -2,6 +2,7 @@
 import icons { Icon }
 import extra/data_table { column }
 import widgets/toasts
+import ./before_you_ask { BeforeYouAsk }
 import ./desk
 import ./exports
 import ./isbn
@@ -24,10 +25,12 @@ pub view RequestList() {
     about="These numbers are valid, but aren't among the holdings that you pasted."
     empty="There's nothing to ask the library for."
     rows={desk.to_request}
-  />
+  >
+    <BeforeYouAsk/>
+  </BookList>
 }
 
-view BookList(title: Str, about: Str, empty: Str, rows: List<Row>) {
+view BookList(title: Str, about: Str, empty: Str, rows: List<Row>, children: view()) {
   <section class="stack">
     <header class="panel-header">
       <hgroup><h2>{title}</h2><p>{about}</p></hgroup>
@@ -38,6 +41,7 @@ view BookList(title: Str, about: Str, empty: Str, rows: List<Row>) {
         "This leaves out {desk.sorted.doubtful.size.with_noun("entry that needs", "entries that need")} another look."
       </p>
     }
+    children()
     if rows.is_empty() {
       <p class="empty">{empty}</p>
     } else {

@@ -49,7 +49,7 @@ view Choices(entry: Entry) {
     <button
       class="ghost end"
       aria-label="Set aside {entry.name()}"
-      on.click={if is_deliberate(event) { desk.decide(entry, :set_aside) }}
+      on.click={if is_deliberate(event) { desk.decide([entry], :set_aside) }}
     >
       "Set aside"
     </button>
@@ -87,7 +87,7 @@ view Offer(entry: Entry, guess: Guess) {
       <button
         class="approve"
         aria-label="Approve {isbn.printed(guess.book)} for {entry.name()}"
-        on.click={if is_deliberate(event) { desk.decide(entry, :approved(guess.book)) }}
+        on.click={if is_deliberate(event) { desk.decide([entry], :approved(guess.book)) }}
       >
         "Approve"
       </button>
@@ -132,7 +132,7 @@ view Settled(entry: Entry, decision: Decision) {
     <button
       class="small"
       aria-label="Undo {entry.name()}"
-      on.click={if is_deliberate(event) { desk.undecide(entry) }}
+      on.click={if is_deliberate(event) { desk.undecide([entry]) }}
     >
       "Undo"
     </button>

@@ -12,7 +12,7 @@ pub view Correction(entry: Entry) {
   fn submit() {
     number = only_number_in(@typed)
     if number.intact_book() is some(book) {
-      desk.decide(entry, :typed(book))
+      desk.decide([entry], :typed(book))
     } else {
       @problem = refusal(number)
     }

@@ -20,6 +20,10 @@ pub fn set_reading(text: Str) { @reading_text = text }
 
 pub fn set_holdings(text: Str) { @holdings_text = text }
 
-pub fn decide(entry: Entry, decision: Decision) { @decisions[entry.id] = decision }
+pub fn decide(about: [Entry], decision: Decision) {
+  for entry in about { @decisions[entry.id] = decision }
+}
 
-pub fn undecide(entry: Entry) { _ = @decisions.swap_remove(entry.id) }
+pub fn undecide(about: [Entry]) {
+  for entry in about { _ = @decisions.swap_remove(entry.id) }
+}
