@@ -1,5 +1,7 @@
 import site
 import widgets/toasts
+import ./clicks { is_deliberate }
+import ./desk
 import ./paste_boxes { PasteBoxes }
 import ./shelves { Shelves }
 import ./stages { Stages }
@@ -16,11 +18,25 @@ view Page() {
         "? Paste the list beside your library's, and see what to borrow and what to ask for."
       </p>
     </hgroup>
+    <div class="row">
+      <button class="quiet" on.click={if is_deliberate(event) { desk.load_example() }}>
+        "Load the example"
+      </button>
+      <button class="gilt" on.click={if is_deliberate(event) { start_afresh() }}>
+        "Start with empty lists"
+      </button>
+    </div>
   </header>
   <main>
     <PasteBoxes/>
     <Stages/>
     <Shelves/>
   </main>
+  <footer class="muted">"Your lists are kept in this browser, and are never sent anywhere."</footer>
   <toasts.ToastList/>
+}
+
+fn start_afresh() {
+  desk.clear()
+  Window.focus("reading")
 }

@@ -1,4 +1,5 @@
 import test_tabs { css, open_tab }
+import ./page_helpers { counts, open_with, paste_over }
 
 with test_tabs
 
@@ -25,4 +26,61 @@ test "the stages follow what's pasted" {
     "1 from ten digits to thirteen",
     "0 repairs for you to judge",
   ]
+}
+
+const approve_circe = "Approve 978-0316556347 for Circe"
+
+test "the lists and the approvals outlast a reload" {
+  tab = open_with("Circe\t316556343", "0316556343")
+  tab.click(approve_circe)
+  tab.reload()
+  expect tab.value("Reading list text") == "Circe\t316556343"
+  expect counts(tab) == "0 1 0"
+}
+
+test "two tabs keep each other's approvals and edits" {
+  (first, second) = (open_tab("/"), open_tab("/"))
+  first.click(approve_circe)
+  second.click("Approve 978-0385474542 for Things Fall Apart")
+  expect counts(first) == "5 7 5" and counts(second) == "5 7 5"
+  paste_over(first, "Reading list text", "Emma")
+  expect second.value("Reading list text") == "Emma"
+}
+
+test "a saved number that has been tampered with isn't listed" {
+  tab = open_tab("/")
+  tab.click(approve_circe)
+  saved = tab.stored(:local, "decisions") else panic("the approval wasn't saved")
+  tab.store(:local, "decisions", saved.replace("9780316556347", "9780316556348"))
+  tab.reload()
+  expect counts(tab) == "7 6 4"
+}
+
+test "the page still works when nothing can be saved" {
+  tab = open_tab("/")
+  tab.set_storage_full(true)
+  paste_over(tab, "Reading list text", "Circe\t316556343\nEmma\t141439580")
+  tab.click(approve_circe)
+  tab.click("Approve 978-0141439587 for Emma")
+  expect counts(tab) == "0 2 0"
+}
+
+test "starting afresh empties everything, and can be undone" {
+  tab = open_tab("/")
+  tab.click(approve_circe)
+  tab.double_click("Start with empty lists")
+  expect counts(tab) == "0 0 0" and tab.value("Library holdings text") == ""
+  expect tab.is_visible("Paste a reading list above, and any damaged numbers will turn up here.")
+  tab.click(css(".toast button", text: "Undo"))
+  expect counts(tab) == "6 7 4"
+  tab.click("Load the example")
+  expect counts(tab) == "7 6 4"
+}
+
+test "Undo goes away before it could erase a new list" {
+  tab = open_tab("/")
+  tab.click("Start with empty lists")
+  expect tab.is_focused("Reading list text") and tab.is_visible("Undo")
+  tab.paste("Reading list text", "0141439580")
+  expect not tab.is_visible("Undo")
 }

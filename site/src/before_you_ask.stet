@@ -1,5 +1,5 @@
 // Warnings that save a reader from asking the library for a book that it has.
-import ./card { is_deliberate }
+import ./clicks { is_deliberate }
 import ./desk
 import ./explain
 import ./isbn { Isbn }

@@ -1,4 +1,5 @@
 // One damaged entry, drawn as a catalog card, with the guesses at what it was.
+import ./clicks { is_deliberate }
 import ./correction { Correction }
 import ./desk
 import ./entries { Entry }
@@ -144,6 +145,3 @@ table stamp(decision: Decision) -> Str {
   :typed(_)    => "Corrected"
   :set_aside   => "Set aside"
 }
-
-// The second click of a double click lands on whatever the first has put there, unread.
-pub fn is_deliberate(click: PointerEvent) -> Bool { click.click_count <= 1 }

@@ -7,6 +7,7 @@ import ./example
 pub view PasteBoxes() {
   <div class="boxes">
     <PasteBox
+      id="reading"
       title="Reading list"
       hint="Paste your club's list here, one book to a line. Titles help, but numbers alone will do."
       text={desk.reading_text}
@@ -16,6 +17,7 @@ pub view PasteBoxes() {
       on.change={desk.set_reading(value)}
     />
     <PasteBox
+      id="holdings"
       title="Library holdings"
       hint="Paste the library's list here. Its numbers can have ten digits or thirteen."
       text={desk.holdings_text}
@@ -28,6 +30,7 @@ pub view PasteBoxes() {
 }
 
 view PasteBox(
+  id: HtmlName,
   title: Str,
   hint: Str,
   text: Str,
@@ -52,6 +55,7 @@ view PasteBox(
       if is_example { <span class="badge">"Example"</span> }
     </header>
     <code_view.CodeField
+      id={id}
       aria-label="{title} text"
       placeholder={hint}
       marks={damaged.map(mark)}
