@@ -1,4 +1,4 @@
-import test_tabs { css, open_tab }
+import test_tabs { css, open_tab, wait }
 import ./page_helpers { counts, open_with, paste_over }
 
 with test_tabs
@@ -83,4 +83,12 @@ test "Undo goes away before it could erase a new list" {
   expect tab.is_focused("Reading list text") and tab.is_visible("Undo")
   tab.paste("Reading list text", "0141439580")
   expect not tab.is_visible("Undo")
+}
+
+test "long holdings are read once the typing pauses" {
+  set_time_limit(120s)
+  tab = open_with("0316556343", "Emma\t0141439580\n".repeat(2_000) + "Circe\t0316556343")
+  expect counts(tab) == "0 0 1"
+  wait(1s)
+  expect counts(tab) == "0 1 0"
 }

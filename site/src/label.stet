@@ -13,7 +13,7 @@ pub fn read(parts: [Str]) -> Label {
   var cells = parts
     .flat_map(part => if has_tabs { split_at_tabs(part) } else { split_prose(part) })
     .map(cell => tidy(cell))
-    .filter(cell => not words_of(cell).is_empty())
+    .filter(cell => has_words(cell))
   if not cells.is_empty() and is_row_number(cells[0]) { _ = cells.remove(0) }
 
   title = without_row_number(cells.first() else "")
@@ -96,13 +96,17 @@ fn without_row_number(title: Str) -> Str {
   if is_row_number(first) and first.to_int() is none { rest.trim() } else { title }
 }
 
+fn has_words(text: Str) -> Bool { text.char_list().any(is_in_word) }
+
+fn is_in_word(c: Char) -> Bool { unicode.is_letter(c) or unicode.is_digit(c) }
+
 fn key_words(text: Str) -> List<Text> { words_of(text).filter(word => not small_words.has(word)) }
 
 // Returns the words in lower case, without their accents or apostrophes.
 fn words_of(text: Str) -> List<Text> {
   var plain = ""
   for c in unicode.nfkd(unicode.lower(text)).chars {
-    if unicode.is_letter(c) or unicode.is_digit(c) {
+    if is_in_word(c) {
       plain.push_char(c)
     } else if c is not '\'' | '’' and unicode.mark_category(c) is none {
       plain.push(' ')

@@ -4,6 +4,10 @@ import ./desk
 import ./entries { Entry }
 import ./example
 
+// A list of more bytes than this takes too long to read at every key, so it waits for a pause.
+const long_text = 30_000
+const typing_pause = 500ms
+
 pub view PasteBoxes() {
   <div class="boxes">
     <PasteBox
@@ -48,6 +52,13 @@ view PasteBox(
     @draft = text
   }
 
+  action report_edit() {
+    restart if running
+
+    if @draft.size > long_text { await sleep(typing_pause) }
+    if @draft != text { await on.change(@draft) }
+  }
+
   <section class="box" aria-label={title}>
     <header class="row">
       <h2>{title}</h2>
@@ -60,7 +71,7 @@ view PasteBox(
       placeholder={hint}
       marks={damaged.map(mark)}
       value={edit @draft}
-      on.input={on.change(value)}
+      on.input={report_edit()}
     />
   </section>
 }
