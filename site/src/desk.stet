@@ -62,6 +62,10 @@ pub fn load_example() {
   replace_work(Work { reading: example.reading, holdings: example.holdings }, "Loaded the example.")
 }
 
+pub fn open_reading(text: Str) { replace_work(Work { ..current_work(), reading: text }, "Opened the reading list.") }
+
+pub fn open_holdings(text: Str) { replace_work(Work { ..current_work(), holdings: text }, "Opened the holdings.") }
+
 // Every other change stops this action, which takes its Undo away before that can erase newer work.
 action replace_work(work: Work, notice: Text) {
   restart if running

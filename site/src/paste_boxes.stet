@@ -1,8 +1,12 @@
 // The two fields that the lists are pasted into.
+import icons { Icon }
+import uploads
 import extra/code_view
+import widgets/toasts
 import ./desk
 import ./entries { Entry }
 import ./example
+import ./text_file
 
 // A list of more bytes than this takes too long to read at every key, so it waits for a pause.
 const long_text = 30_000
@@ -19,6 +23,7 @@ pub view PasteBoxes() {
       is_example={desk.reading_text == example.reading}
       damaged={desk.damaged}
       on.change={desk.set_reading(value)}
+      on.open={desk.open_reading(value)}
     />
     <PasteBox
       id="holdings"
@@ -29,6 +34,7 @@ pub view PasteBoxes() {
       is_example={desk.holdings_text == example.holdings}
       damaged={desk.holdings.damaged}
       on.change={desk.set_holdings(value)}
+      on.open={desk.open_holdings(value)}
     />
   </div>
 }
@@ -42,6 +48,7 @@ view PasteBox(
   is_example: Bool,
   damaged: [Entry],
   on.change: Text,
+  on.open: Text,
 ) {
   // The field can only edit a var of this file's, so that's kept in step with the desk's text.
   var draft: Text = text
@@ -59,11 +66,36 @@ view PasteBox(
     if @draft != text { await on.change(@draft) }
   }
 
-  <section class="box" aria-label={title}>
+  action open_first(files: List<File>) {
+    restart if running
+
+    file = files.first() else return
+    bytes = await Files.read_bytes(file)
+    if bytes is some(contents) and text_file.decode(contents) is some(decoded) {
+      await on.open(decoded)
+    } else {
+      toasts.show(
+        "{Files.name(file)} couldn't be read as text. Save it as CSV, or paste its cells.",
+        kind: :error,
+      )
+    }
+  }
+
+  <uploads.DropZone class="box" on.files={open_first(value)}>
     <header class="row">
       <h2>{title}</h2>
       <span class="summary muted">{summary}</span>
       if is_example { <span class="badge">"Example"</span> }
+      <uploads.FileButton
+        class="ghost small end"
+        aria-label="Open a file: {title}"
+        accept=".csv,.tsv,.txt"
+        multiple={false}
+        on.files={open_first(value)}
+      >
+        <Icon name={icons.folder_open}/>
+        <span class="wide-only">"Open a file"</span>
+      </uploads.FileButton>
     </header>
     <code_view.CodeField
       id={id}
@@ -73,7 +105,7 @@ view PasteBox(
       value={edit @draft}
       on.input={report_edit()}
     />
-  </section>
+  </uploads.DropZone>
 }
 
 fn mark(entry: Entry) -> code_view.Mark {

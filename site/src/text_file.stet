@@ -1,0 +1,36 @@
+// Reads the text of a file that a spreadsheet saved.
+
+// Windows-1252 differs from Latin-1 in a few characters, of which titles use these.
+const windows_characters: List<(Text, Text)> = [
+  ("\u{85}", "…"),
+  ("\u{8a}", "Š"),
+  ("\u{8c}", "Œ"),
+  ("\u{8e}", "Ž"),
+  ("\u{91}", "‘"),
+  ("\u{92}", "’"),
+  ("\u{93}", "“"),
+  ("\u{94}", "”"),
+  ("\u{96}", "–"),
+  ("\u{97}", "—"),
+  ("\u{9a}", "š"),
+  ("\u{9c}", "œ"),
+  ("\u{9e}", "ž"),
+]
+
+// Excel saves a CSV as UTF-8 or as Windows-1252. Returns none for a workbook, or another binary
+// file.
+pub fn decode(bytes: [u8]) -> Text? {
+  if bytes.has(0) { return none }
+  text = if bytes.utf8() is some(utf8) { Text(utf8) } else { from_windows(bytes) }
+  text.trim_prefix("\u{feff}").replace("\r\n", "\n").replace("\r", "\n")
+}
+
+fn from_windows(bytes: [u8]) -> Text {
+  var text = Text.from_latin1(bytes)
+  for (code, character) in windows_characters { text = text.replace(code, character) }
+  text
+}
+
+expect decode("\u{feff}Brontë\r\nEliot\rWoolf") == "Brontë\nEliot\nWoolf"
+expect decode([0x42, 0xeb, 0x92, 0x73]) == "Bë’s"
+expect decode([0x50, 0x4b, 3, 4, 0]) is none
