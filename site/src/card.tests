@@ -72,3 +72,10 @@ test "a long list of cards is shown twenty at a time" {
   tab.click("Show more (3 left)")
   expect tab.count(css(".entry")) == 23
 }
+
+test "lost zeros can be approved together, which approves nothing else" {
+  tab = open_tab("/")
+  tab.click("Approve the 2 that only need leading zeros")
+  expect tab.texts(css(".fate .isbn")) == ["978-0061120084", "978-0385474542"]
+  expect counts(tab) == "5 7 5"
+}

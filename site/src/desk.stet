@@ -6,6 +6,7 @@ import ./entries { Entry }
 import ./example
 import ./listing
 import ./lists { Decision, Decisions }
+import ./zeros
 
 data Work { reading: Text, holdings: Text, decisions: Decisions = Map() }
 
@@ -62,9 +63,18 @@ pub fn load_example() {
   replace_work(Work { reading: example.reading, holdings: example.holdings }, "Loaded the example.")
 }
 
-pub fn open_reading(text: Str) { replace_work(Work { ..current_work(), reading: text }, "Opened the reading list.") }
+pub fn open_reading(text: Str) {
+  replace_work(Work { ..current_work(), reading: text }, "Opened the reading list.")
+}
 
-pub fn open_holdings(text: Str) { replace_work(Work { ..current_work(), holdings: text }, "Opened the holdings.") }
+pub fn open_holdings(text: Str) {
+  replace_work(Work { ..current_work(), holdings: text }, "Opened the holdings.")
+}
+
+pub fn restore_zeros_in_holdings() {
+  restored = zeros.restore(@holdings_text)
+  replace_work(Work { ..current_work(), holdings: restored }, "Put the zeros back in the holdings.")
+}
 
 // Every other change stops this action, which takes its Undo away before that can erase newer work.
 action replace_work(work: Work, notice: Text) {

@@ -6,6 +6,7 @@ import widgets/toasts
 import ./desk
 import ./entries { Entry }
 import ./example
+import ./holdings_notice { HoldingsNotice }
 import ./text_file
 
 // A list of more bytes than this takes too long to read at every key, so it waits for a pause.
@@ -35,7 +36,9 @@ pub view PasteBoxes() {
       damaged={desk.holdings.damaged}
       on.change={desk.set_holdings(value)}
       on.open={desk.open_holdings(value)}
-    />
+    >
+      <HoldingsNotice/>
+    </PasteBox>
   </div>
 }
 
@@ -49,6 +52,7 @@ view PasteBox(
   damaged: [Entry],
   on.change: Text,
   on.open: Text,
+  children: view(),
 ) {
   // The field can only edit a var of this file's, so that's kept in step with the desk's text.
   var draft: Text = text
@@ -105,6 +109,7 @@ view PasteBox(
       value={edit @draft}
       on.input={report_edit()}
     />
+    children()
   </uploads.DropZone>
 }
 

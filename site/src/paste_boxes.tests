@@ -1,5 +1,5 @@
 import test_tabs { css, open_tab }
-import ./page_helpers { counts }
+import ./page_helpers { counts, open_with, paste_over }
 
 with test_tabs
 
@@ -18,4 +18,25 @@ test "a dropped file replaces just its own list, and a workbook is turned away" 
   expect tab.texts(css(".summary")) == ["1 entry", "1 book"]
   tab.click("Undo")
   expect tab.texts(css(".summary")) == ["1 entry", "15 books"]
+}
+
+test "damaged holdings are reported, and their zeros go back only when the reader says so" {
+  tab = open_with("9780141439587", "0316556343\n141439580\n9.78045E+12")
+  expect counts(tab) == "0 0 1"
+  expect tab.texts(css(".caution"))
+    == ["2 numbers are damaged, and don't count as held. The first is on line 2."]
+
+  tab.click("Put leading zeros back on 1 number")
+  expect tab.value("Library holdings text") == "0316556343\n0141439580\n9.78045E+12"
+  expect counts(tab) == "0 1 0"
+  expect tab.is_visible("The number on line 3 is damaged, and doesn't count as held.")
+}
+
+test "the reader is told if her list is being matched against the example, or against nothing" {
+  tab = open_tab("/")
+  expect tab.count(css(".caution")) == 0
+  paste_over(tab, "Reading list text", "0141439580")
+  expect tab.is_visible("These are still the example's holdings, and not your library's.")
+  tab.type("Library holdings text", "")
+  expect tab.is_visible("There are no numbers here yet, so every book looks like one to request.")
 }

@@ -1,6 +1,7 @@
 // The entries that need another look.
 import ./card { Card }
 import ./desk
+import ./zeros
 
 const cards_at_a_time = 20
 
@@ -12,6 +13,7 @@ pub view Review() {
   <section class="stack">
     <header class="panel-header">
       <hgroup><h2>"Entries that need another look"</h2><Progress/></hgroup>
+      <ApproveZeros/>
     </header>
     if desk.reading.is_empty() {
       <p class="empty">"Paste a reading list above, and any damaged numbers will turn up here."</p>
@@ -27,6 +29,21 @@ pub view Review() {
       </button>
     }
   </section>
+}
+
+view ApproveZeros() {
+  live cases = zeros.plain_cases(desk.reading, desk.holdings)
+    .filter(((entry, _)) => not desk.decisions.has(entry.id))
+
+  fn approve_all() {
+    for (entry, book) in copy @cases { desk.decide([entry], :approved(book)) }
+  }
+
+  if @cases.size > 1 {
+    <button on.click={approve_all()}>
+      "Approve the {@cases.size} that only need leading zeros"
+    </button>
+  }
 }
 
 view Progress() {
