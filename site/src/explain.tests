@@ -1,5 +1,6 @@
 import ./catalog { Catalog }
 import ./entries
+import ./isbn
 
 fn compared(written: Str) -> (Text, Text) {
   entry = entries.read(written)[0]
@@ -21,4 +22,20 @@ test "the damage is counted in digits" {
     .starts_with("Rounding took the last 7 digits,")
   expect damage(number.from_digits("61120081")).starts_with("It has only 8 digits.")
   expect damage(number.from_digits("978014139587")).starts_with("It has 12 digits,")
+}
+
+test "any text at all can be read, guessed at and explained" (
+  before: Text,
+  digits: u64,
+  after: Text,
+) {
+  text = "{before}{digits}{after}"
+  catalog = Catalog("{before}\t9780141439587\n{text}")
+  for entry in entries.read(text) {
+    expect not damage(entry.number).is_empty()
+    for guess in guesses.for_entry(entry, catalog) {
+      shown = compare(entry.number, guess).map(column => "{column.now}").join("")
+      expect isbn.parse(shown.replace(" ", "")) == guess.book
+    }
+  }
 }

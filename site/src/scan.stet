@@ -6,6 +6,8 @@ import ./number { Number }
 const fewest_digits = 7
 const most_digits = 18
 
+const phone_number_groups: List<Size> = [3, 3, 4]
+
 const digit = ascii_set("0123456789")
 const letter_or_digit = ascii_set_where(c => c is 'a'..='z' | 'A'..='Z' | '0'..='9')
 
@@ -61,7 +63,7 @@ fn read_thousands(text: Str) -> (Number, Str)? {
   var digits: Text = first, rest = after_first
   while strip_any(rest, points) is some(after_point) {
     (group, after_group) = cut_digits(after_point)
-    if group.size != 3 { break }
+    if group.size != 3 or strip_any(after_group, hyphens) is not none { break }
     digits += group
     rest = after_group
   }
@@ -74,36 +76,39 @@ fn read_thousands(text: Str) -> (Number, Str)? {
 // beside it, so digits are joined across one only if that gives them the shape of an ISBN.
 fn read_grouped(text: Str) -> (Number, Str)? {
   (first, after_first) = cut_group(text)
-  var digits: Text = copy first, rest = after_first, groups = 1
-  var has_spaces = false, has_hyphens = false, has_ended = first.ends_with("X")
+  var groups: List<Text> = [first], rest = after_first, has_spaces = false, has_hyphens = false
   var longest: (Number, Str)? = none
-  while digits.size < 14 and not has_ended {
+  loop {
     after_hyphen = strip_any(rest, hyphens)
     (group, after_group) = cut_group(after_hyphen else strip_any(rest, spaces) else "")
-    if group.is_empty() or (group.size >= 10 and not isbn.has_book_prefix(digits)) { break }
+    is_first_space = after_hyphen is none and not has_spaces
+    if not can_join(groups.join(""), group, is_first_space) { return longest }
 
-    // What follows a long unspaced run is a count of copies, say, and not its missing digit.
-    if after_hyphen is none and not has_spaces and digits.size >= 9 { break }
     if after_hyphen is none { has_spaces = true } else { has_hyphens = true }
-    digits += group
+    groups.push(group)
     rest = after_group
-    groups += 1
-    has_ended = group.ends_with("X")
-
-    if has_isbn_shape(digits, groups) or (not has_spaces and 9 <= digits.size <= 14) {
-      longest = (number.from_digits(digits, has_hyphens), rest)
+    if has_isbn_shape(groups, has_spaces) {
+      longest = (number.from_digits(groups.join(""), has_hyphens), rest)
     }
   }
-
-  longest
 }
 
-fn has_isbn_shape(digits: Str, groups: Int) -> Bool {
-  if isbn.has_book_prefix(digits) {
-    digits.size is 12 | 13
-  } else {
-    digits.size == 10 and groups == 4
+fn can_join(digits: Str, group: Str, is_first_space: Bool) -> Bool {
+  if group.is_empty() or digits.size >= 14 or digits.ends_with("X") { return false }
+
+  // What follows a long unspaced run is a count of copies, say, and not its missing digit.
+  if is_first_space and digits.size >= 9 { return false }
+  group.size < 10 or isbn.has_book_prefix(digits)
+}
+
+fn has_isbn_shape(groups: [Text], has_spaces: Bool) -> Bool {
+  sizes = groups.map(group => group.size)
+  if not has_spaces {
+    return 9 <= sizes.sum() <= 14 and sizes != phone_number_groups
   }
+
+  if isbn.has_book_prefix(groups.join("")) { return sizes.sum() is 12 | 13 }
+  sizes.sum() == 10 and sizes is [_, _, _, 1]
 }
 
 // Reads "9780141439518", or "9780141439518.00".

@@ -33,6 +33,7 @@ test "a number isn't joined to the numbers beside it" {
   expect digits_in("1984 9780451524935 2027") == ["9780451524935"]
   expect digits_in("Fahrenheit 451 1451673310 12.99") == ["1451673310"]
   expect digits_in("Catch-22-0684833395") == ["0684833395"]
+  expect digits_in("5,480,978-0-14-143951-8") == ["9780141439518"]
   expect digits_in("12 61120081") == ["61120081"]
   expect digits_in("3,9.78014E+12,480") == ["978014???????"]
   expect digits_in("0141439513 0451524934,0-06-112008-1")
@@ -43,6 +44,8 @@ test "dates, prices and titles aren't book numbers" {
   expect digits_in(
     each(
       "2027-01-08",
+      "2027-01-08 12:30",
+      "555-123-4567",
       "08.01.2027",
       "1914-1918",
       "$12.99",
