@@ -63,12 +63,12 @@ pub fn load_example() {
   replace_work(Work { reading: example.reading, holdings: example.holdings }, "Loaded the example.")
 }
 
-pub fn open_reading(text: Str) {
-  replace_work(Work { ..current_work(), reading: text }, "Opened the reading list.")
+pub fn replace_reading(text: Str) {
+  replace_work(Work { ..current_work(), reading: text }, "Replaced the reading list.")
 }
 
-pub fn open_holdings(text: Str) {
-  replace_work(Work { ..current_work(), holdings: text }, "Opened the holdings.")
+pub fn replace_holdings(text: Str) {
+  replace_work(Work { ..current_work(), holdings: text }, "Replaced the holdings.")
 }
 
 pub fn restore_zeros_in_holdings() {

@@ -18,24 +18,24 @@ pub view PasteBoxes() {
     <PasteBox
       id="reading"
       title="Reading list"
-      hint="Paste your club's list here, one book to a line. Titles help, but numbers alone will do."
+      hint="Paste your club's list here,\none book to a line.\n\nTitles help, but numbers will do."
       text={desk.reading_text}
       summary={desk.reading.size.with_noun("entry", "entries")}
       is_example={desk.reading_text == example.reading}
       damaged={desk.damaged}
       on.change={desk.set_reading(value)}
-      on.open={desk.open_reading(value)}
+      on.replace={desk.replace_reading(value)}
     />
     <PasteBox
       id="holdings"
       title="Library holdings"
-      hint="Paste the library's list here. Its numbers can have ten digits or thirteen."
+      hint="Paste the library's list here.\n\nIts numbers can have\nten digits or thirteen."
       text={desk.holdings_text}
       summary={desk.holdings.book_count().with_noun("book", "books")}
       is_example={desk.holdings_text == example.holdings}
       damaged={desk.holdings.damaged}
       on.change={desk.set_holdings(value)}
-      on.open={desk.open_holdings(value)}
+      on.replace={desk.replace_holdings(value)}
     >
       <HoldingsNotice/>
     </PasteBox>
@@ -51,7 +51,7 @@ view PasteBox(
   is_example: Bool,
   damaged: [Entry],
   on.change: Text,
-  on.open: Text,
+  on.replace: Text,
   children: view(),
 ) {
   // The field can only edit a var of this file's, so that's kept in step with the desk's text.
@@ -70,13 +70,24 @@ view PasteBox(
     if @draft != text { await on.change(@draft) }
   }
 
+  fn take_paste(paste: TextEvent) {
+    if paste.text.is_empty() { return }
+
+    // A spreadsheet copies a picture of its cells too, which the drop zone mustn't take for a file.
+    paste.stop_propagation()
+    if is_example {
+      paste.prevent_default()
+      on.replace(text_file.with_plain_line_ends(paste.text))
+    }
+  }
+
   action open_first(files: List<File>) {
     restart if running
 
     file = files.first() else return
     bytes = await Files.read_bytes(file)
     if bytes is some(contents) and text_file.decode(contents) is some(decoded) {
-      await on.open(decoded)
+      await on.replace(decoded)
     } else {
       toasts.show(
         "{Files.name(file)} couldn't be read as text. Save it as CSV, or paste its cells.",
@@ -105,9 +116,11 @@ view PasteBox(
       id={id}
       aria-label="{title} text"
       placeholder={hint}
+      indent="\t"
       marks={damaged.map(mark)}
       value={edit @draft}
       on.input={report_edit()}
+      on.paste={take_paste(event)}
     />
     children()
   </uploads.DropZone>

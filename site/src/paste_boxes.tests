@@ -40,3 +40,11 @@ test "the reader is told if her list is being matched against the example, or ag
   tab.type("Library holdings text", "")
   expect tab.is_visible("There are no numbers here yet, so every book looks like one to request.")
 }
+
+test "a paste takes the example's place, but adds to the reader's own list" {
+  tab = open_tab("/")
+  tab.paste("Library holdings text", "0141439580\r\n")
+  expect tab.texts(css(".summary")) == ["18 entries", "1 book"]
+  tab.paste("Library holdings text", "0316556343\n")
+  expect tab.texts(css(".summary")) == ["18 entries", "2 books"]
+}

@@ -22,8 +22,10 @@ const windows_characters: List<(Text, Text)> = [
 pub fn decode(bytes: [u8]) -> Text? {
   if bytes.has(0) { return none }
   text = if bytes.utf8() is some(utf8) { Text(utf8) } else { from_windows(bytes) }
-  text.trim_prefix("\u{feff}").replace("\r\n", "\n").replace("\r", "\n")
+  with_plain_line_ends(text.trim_prefix("\u{feff}"))
 }
+
+pub fn with_plain_line_ends(text: Str) -> Text { text.replace("\r\n", "\n").replace("\r", "\n") }
 
 fn from_windows(bytes: [u8]) -> Text {
   var text = Text.from_latin1(bytes)
