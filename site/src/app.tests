@@ -1,5 +1,5 @@
 import test_tabs { css, open_tab, wait }
-import ./page_helpers { counts, open_with, paste_over }
+import ./page_helpers { counts, open_shelf, open_with, paste_over }
 
 with test_tabs
 
@@ -91,4 +91,13 @@ test "long holdings are read once the typing pauses" {
   expect counts(tab) == "0 0 1"
   wait(1s)
   expect counts(tab) == "0 1 0"
+}
+
+test "every shelf fits a phone" {
+  tab = open_tab("/")
+  tab.resize(340, 700)
+  for shelf in ["borrow", "request", "doubtful"] {
+    open_shelf(tab, shelf)
+    expect not tab.overflows_horizontally(css("html"))
+  }
 }

@@ -8,4 +8,5 @@
 }
 
 .title { font: 600 1.1rem var(--font-heading) }
-.details { display: block }
+.details { display: block; font-weight: 400 }
+.unfinished { white-space: normal }

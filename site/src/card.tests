@@ -75,7 +75,7 @@ test "a long list of cards is shown twenty at a time" {
 
 test "lost zeros can be approved together, which approves nothing else" {
   tab = open_tab("/")
-  tab.click("Approve the 2 that only need leading zeros")
+  tab.click("Approve the 2 that lost leading zeros")
   expect tab.texts(css(".fate .isbn")) == ["978-0061120084", "978-0385474542"]
   expect counts(tab) == "5 7 5"
 }

@@ -22,7 +22,7 @@ pub view Correction(entry: Entry) {
     <input
       aria-label="Number for {entry.name()}"
       aria-invalid={@problem is not none}
-      placeholder="Or type the book's ISBN"
+      placeholder="Or type its ISBN"
       autocomplete="off"
       value={edit @typed}
       on.input={@problem = none}

@@ -13,4 +13,8 @@
   gap: 0.5rem;
 }
 
+.keys { height: 0; margin-top: -0.45rem; font-size: 0.75rem; text-align: end; visibility: hidden }
+.box:has(:global(textarea:focus)) .keys { visibility: visible }
+.keys:not(:last-child) { height: auto }
+
 h2 { font-size: 1.2rem }

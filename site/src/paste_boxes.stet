@@ -122,6 +122,7 @@ view PasteBox(
       on.input={report_edit()}
       on.paste={take_paste(event)}
     />
+    <small class="keys muted wide-only">"Tab starts a column. Escape, then Tab, moves on."</small>
     children()
   </uploads.DropZone>
 }

@@ -41,7 +41,7 @@ view ApproveZeros() {
 
   if @cases.size > 1 {
     <button on.click={approve_all()}>
-      "Approve the {@cases.size} that only need leading zeros"
+      "Approve the {@cases.size} that lost leading zeros"
     </button>
   }
 }

@@ -42,7 +42,10 @@
   min-width: 0;
   padding: 9px 0;
   border-radius: 3px 3px 0 0;
-  background: linear-gradient(#0000 4px, #e9c878aa 0 5px, #0000 0 calc(100% - 5px), #e9c878aa 0 calc(100% - 4px), #0000 0), var(--binding);
+  background:
+    linear-gradient(to bottom, #0000 4px, #e9c878aa 0 5px, #0000 0),
+    linear-gradient(to top, #0000 4px, #e9c878aa 0 5px, #0000 0),
+    var(--binding);
   box-shadow: inset 2px 0 2px #fff3, inset -3px 0 3px #0004;
   color: var(--cream);
   font: 11px var(--font-heading);
@@ -96,5 +99,6 @@
 
 @media (max-width: 40rem) {
   .spines { height: 4.5rem; gap: 1px }
+  .spine > span { display: none }
   .plate { flex-direction: column; font-size: 1rem }
 }
