@@ -101,3 +101,8 @@ test "every shelf fits a phone" {
     expect not tab.overflows_horizontally(css("html"))
   }
 }
+
+test "no order of clicks and keys makes the page panic" {
+  set_time_limit(120s)
+  open_tab("/").run_random_steps(60)
+}

@@ -51,3 +51,14 @@ test "each list is copied and downloaded without the guesses that haven't been a
   expect tab.downloads().map(file => file.text().lines()[1..].join("\n"))
     == [`978-0141439587,Emma,"Austen, Jane",FIC AUS`, "978-0316556347,Circe,,"]
 }
+
+test "a list that takes two pages is exported whole" {
+  candidates = List.filled_by(300, n => "9780141439{n + 100}")
+  tab = open_with(candidates.filter(text => isbn.is_valid_thirteen(text)).join("\n"), "")
+  open_shelf(tab, "request")
+  expect counts(tab) == "0 0 30" and tab.count(css(".thirteen")) == 25
+  tab.click("Copy list")
+  expect tab.copied()?.lines().size == 30
+  tab.click(css("nav button", text: "2"))
+  expect tab.texts(css(".origin")) == ["line 26", "line 27", "line 28", "line 29", "line 30"]
+}

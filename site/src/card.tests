@@ -79,3 +79,10 @@ test "lost zeros can be approved together, which approves nothing else" {
   expect tab.texts(css(".fate .isbn")) == ["978-0061120084", "978-0385474542"]
   expect counts(tab) == "5 7 5"
 }
+
+test "a card says so when more holdings fit than it shows" {
+  candidates = List.filled_by(150, n => "9780141439{n + 100}")
+  tab = open_with("9.78E+12", candidates.filter(text => isbn.is_valid_thirteen(text)).join("\n"))
+  tab.click(css(".entry summary", text: "11 other possibilities"))
+  expect tab.is_visible("In all, 15 holdings fit these digits, which is too many to show.")
+}
