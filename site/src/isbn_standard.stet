@@ -50,3 +50,12 @@ pub proof fn the_old_form_reads_back(book: Isbn) {
     none => book[2] == '9'
   }
 }
+
+// Thirteen digits with one of them wrong never pass for another book.
+pub proof fn a_slip_is_noticed(book: Isbn, slipped: Str, at: Size) {
+  require at < 13 and slipped.size == 13
+  require every other in 0..13 { (slipped[other] == book[other]) == (other != at) }
+  claim isbn.parse(slipped) is none
+
+  prove not isbn.is_valid_thirteen(slipped) by { cases at }
+}

@@ -40,9 +40,7 @@ view ApproveZeros() {
   }
 
   if @cases.size > 1 {
-    <button on.click={approve_all()}>
-      "Approve the {@cases.size} that lost leading zeros"
-    </button>
+    <button on.click={approve_all()}>"Approve the {@cases.size} that lost leading zeros"</button>
   }
 }
 
