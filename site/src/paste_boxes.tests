@@ -48,3 +48,8 @@ test "a paste takes the example's place, but adds to the reader's own list" {
   tab.paste("Library holdings text", "0316556343\n")
   expect tab.texts(css(".summary")) == ["18 entries", "2 books"]
 }
+
+test "just the damaged numbers are highlighted, in both boxes" {
+  tab = open_with("Emma\t0141439580\nBrontë\t9.78014E+12", "0316556343, 141439580")
+  expect tab.texts(css(".box [class*=mark]")) == ["9.78014E+12", "141439580"]
+}
