@@ -16,6 +16,9 @@ const hyphens: List<Text> = ["-", "\u{2010}", "\u{2011}", "\u{2012}", "\u{2013}"
 const spaces: List<Text> = [" ", "\u{a0}", "\u{2009}", "\u{202f}"]
 const points: List<Text> = [".", ","]
 
+// What a cell may have on either side, on a line that tabs don't divide.
+const cell_edges: List<Text> = [`"`, ";", "; ", "|", "| ", " |", ", ", " / ", " - ", " – ", " — "]
+
 // `start` and `end` are offsets in the line's bytes.
 pub data Found { start: Size, end: Size, number: Number }
 
@@ -24,16 +27,42 @@ pub fn numbers_in(line: Str) -> List<Found> {
   while start < line.size {
     if not line[start].is_digit() {
       start += 1
-    } else if read_number(line[start..]) is some((number, rest)) {
-      end = line.size - rest.size
-      found.push(Found { start, end, number })
-      start = end
+    } else if read_in_cell(line, start) is some(next) {
+      start = next.end
+      found.push(next)
     } else {
       start = line.bytes.skip(start, digit)
     }
   }
 
   found
+}
+
+// A comma may be a decimal point, or group the thousands, or end a CSV file's cell.
+fn read_in_cell(line: Str, start: Size) -> Found? {
+  found = try read_between(line, start, line.size)
+  comma = line.bytes[start..found.end].find(',') else return found
+  if owns_its_commas(found, line) { found } else { read_between(line, start, start + comma) }
+}
+
+fn read_between(line: Str, start: Size, limit: Size) -> Found? {
+  (number, rest) = try read_number(line[start..limit])
+  Found { start, end: limit - rest.size, number }
+}
+
+fn owns_its_commas(found: Found, line: Str) -> Bool {
+  if line.has('\t') { return true }
+  (before, after) = (line[..found.start], line[found.end..])
+  if before.ends_with(",") or (after.starts_with(",") and not after.starts_with(", ")) {
+    return false
+  }
+
+  opens_cell = before.is_blank() or cell_edges.any(edge => before.ends_with(edge))
+  closes_cell = after.is_blank() or cell_edges.any(edge => after.starts_with(edge))
+
+  // Only the digits tell "Emma 9,78014E+12" from the two cells of "Volume 5,1E+13".
+  digits = found.number.digits()
+  (opens_cell and closes_cell) or (digits.size == 13 and isbn.has_book_prefix(digits))
 }
 
 // Each reader returns the number that the text begins with, and the text that follows it.

@@ -40,6 +40,39 @@ test "a number isn't joined to the numbers beside it" {
     == ["0141439513", "0451524934", "0061120081"]
 }
 
+test "a number takes no digits from the CSV cells beside it" {
+  expect digits_in(each("Emma,5,1E+13", "5,1E+13,Emma", `"Emma",5,1E+13`, "Volume 5,1E+13"))
+    == ["1?????????????"]
+
+  // Joined up, the first of these would be a valid number.
+  expect digits_in(each("Emma,1,400,033,411", "Emma,5,480,123", "Catch-22,480,123")) == []
+  expect numbers_in("Emma,141439580,0,FIC").map(found => (found.start, found.end)) == [(5, 14)]
+}
+
+test "a number keeps its commas where they don't divide cells" {
+  place = each("Emma\t#\t5", "Emma\tISBN #", `Emma,"#",5`, "Emma;#;5", "| Emma | # |", "Emma, #, 5")
+  expect digits_in(place.replace("#", "1,4144E+08")) == ["14144????"]
+  expect digits_in(place.replace("#", "1,400,033,411")) == ["1400033411"]
+  expect digits_in("Emma 9,78014E+12 or 9,780,141,439,518") == ["978014???????", "9780141439518"]
+}
+
+const cells: List<Text> = [
+  "", "Emma", "Volume 5", "0", "00", "5", "9", "033", "780", "978", "12.99", "X", "E+12", "1E+13",
+  "78014E+12", "9.78014E+12", "141439580", "978014143951", "0 14 143951 3", "978-0-14-143951-8",
+]
+
+test "a row has just the numbers that its cells have on their own" {
+  divider = each(",", "\t", ";", "|", ", ", " - ", `","`)
+  for first in cells {
+    for second in cells {
+      for third in cells {
+        row = ["Emma", first, second, third]
+        expect digits_in(row.join(divider)) == row.flat_map(cell => digits_in(cell))
+      }
+    }
+  }
+}
+
 test "dates, prices and titles aren't book numbers" {
   expect digits_in(
     each(

@@ -34,6 +34,7 @@ expect restore("Brontë\t141441143\n\n61120081, 141439581, 141439580;")
   == "Brontë\t0141441143\n\n0061120081, 141439581, 0141439580;"
 
 expect restore("9.78033E+12\n1.4144E+08") == "9.78033E+12\n1.4144E+08"
+expect restore("Emma,141439580,0,FIC") == "Emma,0141439580,0,FIC"
 
 test "a short number beside a book's own ISBN isn't a plain case" {
   reading = entries.read("Emma\t141439580\n61120081\tCirce\t0316556343\n141441143, 451524934")
