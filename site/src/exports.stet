@@ -2,6 +2,7 @@
 import csv
 import ./isbn
 import ./listing { Row }
+import ./stray_numbers
 
 // Returns a line for each book, to paste into a message or a library's form.
 pub fn as_text(rows: [Row]) -> Text { rows.map(line).join("\n") }
@@ -9,17 +10,28 @@ pub fn as_text(rows: [Row]) -> Text { rows.map(line).join("\n") }
 fn line(row: Row) -> Text {
   claim result.starts_with(isbn.printed(row.book))
 
-  notes = [row.title, row.details, row.at_library].filter(note => not note.is_empty())
-  isbn.printed(row.book) + notes.map(note => " — {note}").join("")
+  all = cells(row)
+  all[0] + all[1..].filter(note => not note.is_empty()).map(note => " — {note}").join("")
 }
 
 pub fn as_csv(rows: [Row]) -> Text {
   var writer = csv.Writer.for_people(',')
   writer.write_row(["ISBN", "Title", "Details", "At the library"])
-  for row in rows {
-    writer.write_row([isbn.printed(row.book), row.title, row.details, row.at_library])
-  }
+  for row in rows { writer.write_row(cells(row)) }
 
   // Without a byte-order mark, Excel garbles accented letters.
   "\u{feff}{writer.take_text()}"
+}
+
+// Both exports say just this about a book.
+fn cells(row: Row) -> List<Text> {
+  claim result.size == 4 and result[0] == isbn.printed(row.book)
+  claim every at in 1..result.size { stray_numbers.has_none(result[at].char_list()) }
+
+  [
+    isbn.printed(row.book),
+    stray_numbers.remove(row.title),
+    stray_numbers.remove(row.details),
+    stray_numbers.remove(row.at_library),
+  ]
 }

@@ -77,6 +77,30 @@ test "approving each first guess recovers every held book, whatever befell it" (
     == expected.map(book => Text(book)).sorted()
 }
 
+fn to_borrow(reading: Str, holdings: Str) -> List<Row> {
+  catalog = Catalog(holdings)
+  listing.rows(lists.sort(entries.read(reading), Map(), catalog).borrow, Map(), catalog)
+}
+
+// `exported` reads with the scanner, and so can't see a number that the scanner missed.
+test "a damaged number that the scanner can't see isn't exported, from any cell of either list" {
+  stray = each("978.0.14.143958.8", "0 14 14395 0")
+  rows = to_borrow(
+    "Emma\t9780141439587\t{stray}\nCirce {stray}\t0316556343\n0061120081",
+    "Emma\t0141439580\nCirce\t0316556343\nMockingbird {stray}\t0061120081\t{stray}",
+  )
+  expect as_text(rows).lines() == [
+    "978-0141439587 — Emma — [number left out]",
+    "978-0316556347 — Circe [number left out] — Circe",
+    "978-0061120084 — Mockingbird [number left out] — [number left out]",
+  ]
+  expect as_csv(rows).lines()[1..] == [
+    `"978-0141439587","Emma","[number left out]",""`,
+    "978-0316556347,Circe [number left out],,Circe",
+    `"978-0061120084","Mockingbird [number left out]","","[number left out]"`,
+  ]
+}
+
 test "a title can't run as a formula" {
   row = Row {
     book: books[0],

@@ -1,0 +1,78 @@
+// Takes what may be a book number out of a title or a note. `scan` only finds the shapes that it
+// knows, so a badly damaged number is left among the words, where nothing has checked it.
+import unicode
+
+// This is an old ISBN that has lost a digit. A date, or a span of years, has one fewer.
+const fewest_digits = 9
+
+const notice: List<Char> = "[number left out]".char_list()
+
+pub fn remove(text: Str) -> Text {
+  claim has_none(result.char_list())
+
+  Text.from_chars(remove_from(text.char_list()))
+}
+
+// Nowhere are there nine digits with nothing between them that ends a number.
+pub spec fn has_none(chars: [Char]) -> Bool {
+  every from in 0..=chars.size {
+    every to in from..=chars.size {
+      chars[from..to].any(ends_number) or chars[from..to].count(c => c.is_digit()) < 9
+    }
+  }
+}
+
+// The dot is the one that a label puts between two cells.
+fn ends_number(c: Char) -> Bool {
+  c is '·' | '(' | ')' | '[' | ']' | ':' | ';' or (not c.is_digit() and unicode.is_letter(c))
+}
+
+fn remove_from(chars: [Char]) -> List<Char> {
+  claim has_none(result)
+
+  var kept = List<Char>(), rest = chars
+  while rest.find_where(ends_number) is some(end) {
+    invariant has_none(kept) and (kept.is_empty() or ends_number(kept[kept.size - 1]))
+
+    piece = cleared(rest[..end], begins_with_check_x(rest[end..]))
+    proof none_across_an_end(kept, piece)
+    proof none_in_few_digits([rest[end]])
+    proof none_across_an_end(kept + piece, [rest[end]])
+    kept.append(piece)
+    kept.push(rest[end])
+    rest = rest[end + 1..]
+  }
+
+  last = cleared(rest, false)
+  proof none_across_an_end(kept, last)
+  kept + last
+}
+
+// `stretch` has only digits, spaces and marks. Those around its number are kept.
+fn cleared(stretch: [Char], has_check_x: Bool) -> List<Char> {
+  claim has_none(result) by { none_in_few_digits(result) }
+
+  count = stretch.count(c => c.is_digit()) + if has_check_x { 1 } else { 0 }
+  if count < fewest_digits { return stretch }
+  first = stretch.find_where(c => c.is_digit()) else panic("it has digits")
+  last = stretch.find_last_where(c => c.is_digit()) else panic("it has digits")
+  stretch[..first] + notice + stretch[last + 1..]
+}
+
+fn begins_with_check_x(chars: [Char]) -> Bool {
+  chars is ['X' | 'x', ..] and not (chars.get(1) is some(next) and unicode.is_letter(next))
+}
+
+proof fn none_in_few_digits(chars: [Char]) {
+  require chars.count(c => c.is_digit()) < 9
+  claim has_none(chars)
+}
+
+proof fn none_across_an_end(left: [Char], right: [Char]) {
+  require has_none(left) and has_none(right)
+  require left.is_empty()
+    or right.is_empty()
+    or ends_number(left[left.size - 1])
+    or ends_number(right[0])
+  claim has_none(left + right)
+}
