@@ -36,8 +36,33 @@ pub fn sort(entries: [Entry], decisions: Decisions, catalog: Catalog) -> Lists {
     }
   }
 
+  // A book takes its title from the entries under it, so those are just the ones that name it.
+  claim is_filed_rightly(result.borrow, entries, decisions)
+  claim is_filed_rightly(result.request, entries, decisions)
+
+  claim result.doubtful == entries.filter(
+    entry => entry.number is not :intact(_, _) and decisions.get(entry.id) is none
+  )
+  claim result.set_aside == entries.filter(entry => decisions.get(entry.id) is some(:set_aside))
+
+  // Nobody is asked to look again at an entry that's settled.
+  claim every entry in result.doubtful {
+    book_of(entry, decisions) is none and not result.set_aside.has(entry)
+  }
+
   var borrow: Books = Map(), request: Books = Map()
-  for entry in entries {
+  for at, entry in entries {
+    invariant every book: Isbn {
+      borrow.has(book) == (catalog.holds(book) and is_wanted(book, entries[..at], decisions))
+    }
+
+    invariant every book: Isbn {
+      request.has(book) == (not catalog.holds(book) and is_wanted(book, entries[..at], decisions))
+    }
+
+    invariant is_filed_rightly(borrow, entries[..at], decisions)
+    invariant is_filed_rightly(request, entries[..at], decisions)
+
     book = book_of(entry, decisions) else continue
     edit books = if catalog.holds(book) { borrow } else { request }
     books.get_or_insert(book, []).push(entry)
@@ -60,11 +85,19 @@ pub fn book_of(entry: Entry, decisions: Decisions) -> Isbn? {
   }
 }
 
-// A book is wanted if the reader chose it for an entry, or its number is intact and she let it be.
 spec fn is_wanted(book: Isbn, entries: [Entry], decisions: Decisions) -> Bool {
-  any entry in entries {
-    decisions.get(entry.id) == :approved(book)
-      or decisions.get(entry.id) == :typed(book)
-      or (not decisions.has(entry.id) and entry.number is :intact(_, written) and written == book)
+  any entry in entries { names(entry, book, decisions) }
+}
+
+spec fn is_filed_rightly(books: Books, entries: [Entry], decisions: Decisions) -> Bool {
+  every book, named in books {
+    named == entries.filter(entry => names(entry, book, decisions))
   }
+}
+
+// An entry names a book if the reader chose that for it, or its number is intact and she let it be.
+spec fn names(entry: Entry, book: Isbn, decisions: Decisions) -> Bool {
+  decisions.get(entry.id) == :approved(book)
+    or decisions.get(entry.id) == :typed(book)
+    or (not decisions.has(entry.id) and entry.number is :intact(_, written) and written == book)
 }
