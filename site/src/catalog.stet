@@ -7,39 +7,82 @@ import ./number { Rounded }
 
 // Only an intact number counts as held. `damaged` has the others that were written down.
 pub type Catalog {
-  pub readonly damaged: List<Entry> = [],
-  rows: List<Entry> = [],
-  row_of_book: Map<Isbn, Size> = Map(),
-  rows_with_word: Map<Text, List<Size>> = Map(),
-  by_cell_value: List<(Int, Isbn)> = [],
+  pub readonly damaged: List<Entry>,
+  pub readonly rows: List<Entry>,
+  row_of_book: Map<Isbn, Size>,
+  rows_with_word: Map<Text, List<Size>>,
+  by_cell_value: List<(Int, Isbn)>,
 }
+  claim is_book_index(@row_of_book, @rows)
 
 pub fn Catalog.new(text: Str) -> Catalog {
-  var catalog = Catalog {}
-  for row in entries.read(text) { catalog.add(row) }
-  catalog.by_cell_value.sort_by(pair => pair.0)
-  catalog
+  claim result.rows == entries.read(text)
+  claim result.damaged == result.rows.filter(row => row.number is not :intact(_, _) | :missing)
+
+  rows = entries.read(text)
+  row_of_book = index_books(rows)
+  Catalog {
+    damaged: rows.filter(row => row.number.intact_book() is none and row.number is not :missing),
+    rows_with_word: index_words(rows),
+    by_cell_value: index_cell_values(row_of_book.keys()),
+    row_of_book,
+    rows,
+  }
 }
 
-fn Catalog.add(edit self, take row: Entry) {
-  for word in Set.of(row.label.words) { @rows_with_word.get_or_insert(word, []).push(@rows.size) }
-  match row.number {
-    :intact(_, book) if not @holds(book) => {
-      @row_of_book[book] = @rows.size
-      for value in number.cell_values(book) { @by_cell_value.push((value, book)) }
+spec fn is_book_index(row_of_book: Map<Isbn, Size>, rows: [Entry]) -> Bool {
+  (every book, at in row_of_book { at < rows.size and rows[at].number.intact_book() == book })
+    and every row in rows {
+      if row.number is :intact(_, book) { row_of_book.has(book) }
     }
-    :intact(_, _) | :missing => {}
-    else => @damaged.push(row)
+}
+
+fn index_books(rows: [Entry]) -> Map<Isbn, Size> {
+  claim is_book_index(result, rows)
+
+  var index = Map<Isbn, Size>()
+  for at, row in rows {
+    invariant is_book_index(index, rows[..at])
+
+    if row.number is :intact(_, book) and not index.has(book) { index[book] = at }
   }
 
-  @rows.push(row)
+  index
+}
+
+fn index_words(rows: [Entry]) -> Map<Text, List<Size>> {
+  var index = Map<Text, List<Size>>()
+  for at, row in rows {
+    for word in Set.of(row.label.words) { index.get_or_insert(word, []).push(at) }
+  }
+
+  index
+}
+
+fn index_cell_values(books: [Isbn]) -> List<(Int, Isbn)> {
+  var index = List<(Int, Isbn)>()
+  for book in books {
+    for value in number.cell_values(book) { index.push((value, book)) }
+  }
+
+  index.sort_by(pair => pair.0)
+  index
 }
 
 pub fn Catalog.book_count(self) -> Size { @row_of_book.size }
 
-pub fn Catalog.holds(self, book: Isbn) -> Bool { @row_of_book.has(book) }
+pub fn Catalog.holds(self, book: Isbn) -> Bool {
+  claim result == any row in @rows { row.number is :intact(_, written) and written == book }
 
-pub fn Catalog.row_for(self, book: Isbn) -> Entry? { @rows[try @row_of_book.get(book)] }
+  @row_of_book.has(book)
+}
+
+pub fn Catalog.row_for(self, book: Isbn) -> Entry? {
+  claim (result is not none) == @holds(book)
+  claim if result is some(row) { @rows.has(row) and row.number.intact_book() == book }
+
+  @rows[try @row_of_book.get(book)]
+}
 
 // Returns the rows that have this title, whatever state their numbers are in.
 pub fn Catalog.rows_titled(self, wanted: Label) -> List<Entry> {

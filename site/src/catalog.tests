@@ -29,3 +29,9 @@ test "the books that fit a rounded number are found by either form" {
   expect catalog.books_fitting(rounded, 1).size == 1 and catalog.count_fitting(rounded) == 2
   expect Catalog("").count_fitting(rounded) == 0
 }
+
+test "no kind of damaged number is held, even one that lost only its zeros" {
+  number = each("141439580", "0141439581", "978014143958", "7980141439587", "9.78014143958E+12")
+  catalog = Catalog("Emma\t{number}")
+  expect catalog.book_count() == 0 and catalog.damaged.map(row => row.written) == [number]
+}
