@@ -2,7 +2,7 @@
 import ./catalog { Catalog }
 import ./entries { Entry }
 import ./isbn { Isbn }
-import ./number { Number, Rounded }
+import ./number { Number, Rounded, with_zeros }
 
 // 9.78E+12 fits nearly every book, and nobody would read through more guesses than this.
 const max_guesses = 12
@@ -89,8 +89,6 @@ fn completion(rounded: Rounded, book: Isbn) -> Guess {
   digits = if is_old_form and isbn.ten_digit_form(book) is some(ten) { ten } else { book }
   Guess { book, digits, repair: :complete_rounded }
 }
-
-pub fn with_zeros(digits: Str) -> Text { digits.pad_start(10, '0') }
 
 // Returns the valid numbers that are one slip away, once any leading zeros are back.
 fn slips(written: Str) -> List<Guess> {

@@ -1,5 +1,6 @@
 // Tells what state a number is in, from its digits alone.
 import ./isbn { Isbn }
+import ./isbn_standard
 
 // A spreadsheet that has saved 9.78014E+12 shows it later as 9780140000000, and one such number in
 // ten passes its check by luck. Only about one real number in 10,000 ends in this many zeros.
@@ -24,6 +25,14 @@ pub fn from_digits(digits: Str, has_hyphens: Bool = false) -> Number {
   spec looks_filled_in = not has_hyphens and digits.ends_with("0000")
   claim (result is :rounded(_)) == looks_filled_in
   claim result.intact_book() == (if looks_filled_in { none } else { isbn.parse(digits) })
+  claim result.names_its_book()
+  claim (result is :lost_zeros(_, _))
+    == (not looks_filled_in and digits.size < 10 and isbn_standard.is_isbn_10(padded(digits)))
+  claim result.shown().is_prefix_of(digits.bytes)
+  claim match result {
+    :rounded(rounded) => rounded.kept.size + rounded.lost == digits.size
+    else => result.shown() == digits.bytes
+  }
 
   if not has_hyphens and digits.ends_with(telltale_zeros) {
     kept = digits.trim_end_chars(zero)
@@ -31,7 +40,9 @@ pub fn from_digits(digits: Str, has_hyphens: Bool = false) -> Number {
   }
 
   if isbn.parse(digits) is some(book) { return :intact(digits, book) }
-  if isbn.parse(digits.pad_start(10, '0')) is some(book) { return :lost_zeros(digits, book) }
+  restored = with_zeros(digits)
+  proof isbn_standard.accepts_just_the_valid_numbers(restored)
+  if isbn.parse(restored) is some(book) { return :lost_zeros(digits, book) }
   if digits.size == 13 and not isbn.has_book_prefix(digits) { return :wrong_prefix(digits) }
   if digits.size is 10 | 13 { :bad_check(digits) } else { :wrong_length(digits) }
 }
@@ -44,9 +55,45 @@ pub fn from_scientific(shown: Str, size: Size) -> Number {
 
   // No digit of an accepted number is made up, since those that were shown name the book alone.
   claim if result.intact_book() is some(book) { isbn.parse(shown) == book }
+  claim result.names_its_book() and result.shown().is_prefix_of(shown.bytes)
 
   if shown.size >= size { return from_digits(shown) }
   :rounded(Rounded { kept: shown, lost: size - shown.size })
+}
+
+pub fn with_zeros(digits: Str) -> Text {
+  claim result.bytes == padded(digits)
+
+  "0".repeat(10 - digits.size) + digits
+}
+
+pub spec fn padded(digits: [u8]) -> [u8] { repeated_byte('0', 10 - digits.size) + digits }
+
+// With zeros in front, these digits are a valid old number, and `book` is its new form.
+pub spec fn name_with_zeros(digits: [u8], book: Isbn) -> Bool {
+  digits.size < 10
+    and isbn_standard.is_isbn_10(padded(digits))
+    and book[2] == '8'
+    and book.bytes[3..12] == padded(digits)[..9]
+}
+
+// Whether the book that a number carries, if any, is the one that its digits name.
+pub spec fn Number.names_its_book(self) -> Bool {
+  match self {
+    :intact(digits, book) => isbn.parse(digits) == book
+    :lost_zeros(digits, book) => name_with_zeros(digits, book)
+    else => true
+  }
+}
+
+// The digits that a number is known to have.
+pub spec fn Number.shown(self) -> [u8] {
+  match self {
+    :intact(digits, _) | :lost_zeros(digits, _) => digits.bytes
+    :bad_check(digits) | :wrong_prefix(digits) | :wrong_length(digits) => digits.bytes
+    :rounded(rounded) => rounded.kept.bytes
+    :missing => []
+  }
 }
 
 // Returns the book, if the number needs no repair.

@@ -3,6 +3,7 @@ import ./catalog { Catalog }
 import ./entries { Entry }
 import ./guesses
 import ./isbn { Isbn }
+import ./number
 
 // Returns the entries whose best guess is to put their zeros back. One that shares a title with
 // another number is left out, since it's as likely to be the row's id in some database.
@@ -24,7 +25,7 @@ pub fn restore(text: Str) -> Text {
     :lost_zeros(digits, _) = entry.number else continue
     line = lines[entry.line - 1]
     rest = line[entry.start + entry.written.size..]
-    lines[entry.line - 1] = "{line[..entry.start]}{guesses.with_zeros(digits)}{rest}"
+    lines[entry.line - 1] = "{line[..entry.start]}{number.with_zeros(digits)}{rest}"
   }
 
   lines.join("\n")
