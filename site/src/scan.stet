@@ -1,6 +1,7 @@
 // Finds whatever might be a book number in a line of text.
 import ./isbn
 import ./number { Number }
+import ./spelling { always_ends_cell, digits_of, spells }
 
 // An old ISBN begins with three zeros at most, and a barcode scanner adds five digits to a new one.
 const fewest_digits = 7
@@ -23,8 +24,20 @@ const cell_edges: List<Text> = [`"`, ";", "; ", "|", "| ", " |", ", ", " / ", " 
 pub data Found { start: Size, end: Size, number: Number }
 
 pub fn numbers_in(line: Str) -> List<Found> {
+  claim every found in result {
+    found.is_written_in(line) and found.keeps_to_its_csv_cell(line)
+  }
+
+  claim every at in 1..result.size { result[at - 1].end <= result[at].start }
+
   var found = List<Found>(), start: Size = 0
   while start < line.size {
+    invariant every earlier in found {
+      earlier.is_written_in(line) and earlier.keeps_to_its_csv_cell(line) and earlier.end <= start
+    }
+
+    invariant every at in 1..found.size { found[at - 1].end <= found[at].start }
+
     if not line[start].is_digit() {
       start += 1
     } else if read_in_cell(line, start) is some(next) {
@@ -38,14 +51,35 @@ pub fn numbers_in(line: Str) -> List<Found> {
   found
 }
 
+pub spec fn Found.is_written_in(self, line: [u8]) -> Bool {
+  @start <= @end <= line.size and spells(line[@start..@end], @number)
+}
+
+// On a line without tabs, a number that stands next to a bare comma has no comma inside it.
+pub spec fn Found.keeps_to_its_csv_cell(self, line: [u8]) -> Bool {
+  follows_comma = line.get(@start - 1) == ','
+  precedes_comma = line.get(@end) == ',' and line.get(@end + 1) != ' '
+  line.has('\t')
+    or not (follows_comma or precedes_comma)
+    or every at in @start..@end { line.get(at) != ',' }
+}
+
 // A comma may be a decimal point, or group the thousands, or end a CSV file's cell.
 fn read_in_cell(line: Str, start: Size) -> Found? {
+  claim if result is some(found) {
+    found.start == start and found.is_written_in(line) and found.keeps_to_its_csv_cell(line)
+  }
+
   found = try read_between(line, start, line.size)
   comma = line.bytes[start..found.end].find(',') else return found
   if owns_its_commas(found, line) { found } else { read_between(line, start, start + comma) }
 }
 
 fn read_between(line: Str, start: Size, limit: Size) -> Found? {
+  claim if result is some(found) {
+    found.start == start and found.end <= limit and found.is_written_in(line)
+  }
+
   (number, rest) = try read_number(line[start..limit])
   Found { start, end: limit - rest.size, number }
 }
@@ -67,14 +101,18 @@ fn owns_its_commas(found: Found, line: Str) -> Bool {
 
 // Each reader returns the number that the text begins with, and the text that follows it.
 fn read_number(text: Str) -> (Number, Str)? {
+  claim if result is some((number, rest)) { begins_with_number(text, number, rest) }
+
   read_scientific(text) else read_thousands(text) else read_grouped(text) else read_plain(text)
 }
 
 // Reads "9.78014E+12", or "9,78014e12".
 fn read_scientific(text: Str) -> (Number, Str)? {
+  claim if result is some((number, rest)) { begins_with_number(text, number, rest) }
+
   (whole, after_whole) = cut_digits(text)
-  (fraction, after_fraction) = cut_digits(strip_any(after_whole, points) else after_whole)
-  (power, rest) = cut_digits(try strip_any(after_fraction, ["E+", "e+", "E", "e"]))
+  (fraction, after_fraction) = cut_digits(strip_mark(after_whole, points) else after_whole)
+  (power, rest) = cut_digits(try strip_mark(after_fraction, ["E+", "e+", "E", "e"]))
   size = whole.size + try u8.of(try power.to_int())
   if not (fewest_digits <= size <= most_digits) { return none }
 
@@ -88,11 +126,15 @@ fn read_scientific(text: Str) -> (Number, Str)? {
 
 // Reads "9,780,141,439,518", or "9.780.141.439.518".
 fn read_thousands(text: Str) -> (Number, Str)? {
+  claim if result is some((number, rest)) { begins_with_number(text, number, rest) }
+
   (first, after_first) = cut_digits(text)
   var digits: Text = first, rest = after_first
-  while strip_any(rest, points) is some(after_point) {
+  while strip_mark(rest, points) is some(after_point) {
+    invariant passes_over(text, digits, rest)
+
     (group, after_group) = cut_digits(after_point)
-    if group.size != 3 or strip_any(after_group, hyphens) is not none { break }
+    if group.size != 3 or strip_mark(after_group, hyphens) is not none { break }
     digits += group
     rest = after_group
   }
@@ -104,12 +146,17 @@ fn read_thousands(text: Str) -> (Number, Str)? {
 // Reads "978-0-14-143951-8", or "0 14 143951 3". A space also parts a number from a year or a price
 // beside it, so digits are joined across one only if that gives them the shape of an ISBN.
 fn read_grouped(text: Str) -> (Number, Str)? {
+  claim if result is some((number, rest)) { begins_with_number(text, number, rest) }
+
   (first, after_first) = cut_group(text)
   var groups: List<Text> = [first], rest = after_first, has_spaces = false, has_hyphens = false
   var longest: (Number, Str)? = none
   loop {
-    after_hyphen = strip_any(rest, hyphens)
-    (group, after_group) = cut_group(after_hyphen else strip_any(rest, spaces) else "")
+    invariant passes_over(text, groups.join(""), rest)
+    invariant if longest is some((number, after)) { begins_with_number(text, number, after) }
+
+    after_hyphen = strip_mark(rest, hyphens)
+    (group, after_group) = cut_group(after_hyphen else strip_mark(rest, spaces) else "")
     is_first_space = after_hyphen is none and not has_spaces
     if not can_join(groups.join(""), group, is_first_space) { return longest }
 
@@ -142,29 +189,90 @@ fn has_isbn_shape(groups: [Text], has_spaces: Bool) -> Bool {
 
 // Reads "9780141439518", or "9780141439518.00".
 fn read_plain(text: Str) -> (Number, Str)? {
+  claim if result is some((number, rest)) { begins_with_number(text, number, rest) }
+
   (digits, rest) = cut_group(text)
   if not (fewest_digits <= digits.size <= most_digits) { return none }
   (number.from_digits(digits), skip_empty_fraction(rest))
 }
 
 fn cut_digits(text: Str) -> (Str, Str) {
+  claim passes_over(text, result.0, result.1)
+
   end = text.bytes.skip(0, digit)
   (text[..end], text[end..])
 }
 
 // An X after the digits is a check digit, unless it begins a word.
 fn cut_group(text: Str) -> (Text, Str) {
+  claim passes_over(text, result.0, result.1)
+
   (digits, rest) = cut_digits(text)
   after_x = strip_any(rest, ["X", "x"]) else return (digits, rest)
   if after_x.bytes.skip(0, letter_or_digit) > 0 { (digits, rest) } else { ("{digits}X", after_x) }
 }
 
 fn skip_empty_fraction(text: Str) -> Str {
-  (fraction, rest) = cut_digits(strip_any(text, points) else "")
-  if fraction is "0" | "00" and strip_any(rest, hyphens) is none { rest } else { text }
+  claim passes_over(text, "", result)
+    or passes_over(text, "0", result)
+    or passes_over(text, "00", result)
+
+  (fraction, rest) = cut_digits(strip_mark(text, points) else "")
+  if fraction is "0" | "00" and strip_mark(rest, hyphens) is none { rest } else { text }
+}
+
+fn strip_mark(text: Str, marks: [Text]) -> Str? {
+  proved require every mark in marks {
+    every byte in mark.bytes {
+      byte is not '0'..='9' | 'X' | 'x' and not always_ends_cell(byte)
+    }
+  }
+
+  claim if result is some(rest) { passes_over(text, "", rest) }
+
+  strip_any(text, marks)
 }
 
 fn strip_any(text: Str, prefixes: [Text]) -> Str? {
+  claim if result is some(rest) {
+    any prefix in prefixes { text.bytes == prefix.bytes + rest.bytes }
+  }
+
   prefix = try prefixes.first_where(prefix => text.starts_with(prefix))
   text[prefix.size..]
+}
+
+spec fn begins_with_number(text: [u8], number: Number, rest: [u8]) -> Bool {
+  opaque
+  rest.size <= text.size and spells(text[..text.size - rest.size], number)
+}
+
+// On the way from `text` to `rest` there are just these digits, and no end of a cell.
+spec fn passes_over(text: [u8], digits: [u8], rest: [u8]) -> Bool {
+  opaque
+  end = text.size - rest.size
+  end >= 0
+    and text[end..] == rest
+    and digits_of(text[..end]) == digits
+    and not text[..end].any(always_ends_cell)
+}
+
+proof fn passes_over_both(text: [u8], first: [u8], middle: [u8], second: [u8], rest: [u8]) {
+  about passes_over(text, first, middle), passes_over(middle, second, rest)
+
+  require passes_over(text, first, middle) and passes_over(middle, second, rest)
+
+  claim passes_over(text, first + second, rest)
+
+  prove text[..text.size - rest.size]
+    == text[..text.size - middle.size] + middle[..middle.size - rest.size]
+}
+
+proof fn passes_over_number(text: [u8], digits: [u8], number: Number, rest: [u8]) {
+  about passes_over(text, digits, rest), begins_with_number(text, number, rest)
+
+  require passes_over(text, digits, rest)
+  require number.shown().is_prefix_of(digits) and number.names_its_book()
+
+  claim begins_with_number(text, number, rest)
 }

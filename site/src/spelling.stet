@@ -1,0 +1,19 @@
+// What it means for a piece of text to spell a number. The scanner is proved against this.
+import ./number { Number }
+
+// The number's digits are the text's own, from its first, and no cell ends among them. The text may
+// go on to an exponent, an empty fraction or the zeros that a spreadsheet filled in.
+pub spec fn spells(written: [u8], number: Number) -> Bool {
+  number.shown().is_prefix_of(digits_of(written))
+    and not written.any(always_ends_cell)
+    and number.names_its_book()
+}
+
+pub spec fn digits_of(text: [u8]) -> [u8] {
+  text
+    .filter(byte => byte is '0'..='9' | 'X' | 'x')
+    .map(byte => if byte == 'x' { 'X' } else { byte })
+}
+
+// A comma only sometimes does.
+pub spec fn always_ends_cell(byte: u8) -> Bool { byte is '\t' | ';' | '|' | '"' }
