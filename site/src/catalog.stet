@@ -14,6 +14,8 @@ pub type Catalog {
   by_cell_value: List<(Int, Isbn)>,
 }
   claim is_book_index(@row_of_book, @rows)
+  claim is_word_index(@rows_with_word, @rows)
+  claim is_value_index(@by_cell_value, @row_of_book.keys())
 
 pub fn Catalog.new(text: Str) -> Catalog {
   claim result.rows == entries.read(text)
@@ -50,19 +52,69 @@ fn index_books(rows: [Entry]) -> Map<Isbn, Size> {
   index
 }
 
+spec fn is_word_index(index: Map<Text, List<Size>>, rows: [Entry]) -> Bool {
+  every at, row in rows {
+    every word in row.label.words { is_listed(index, word, at) }
+  }
+}
+
+spec fn is_listed(index: Map<Text, List<Size>>, word: Str, at: Int) -> Bool {
+  index.get(word) is some(positions) and any position in positions { position == at }
+}
+
 fn index_words(rows: [Entry]) -> Map<Text, List<Size>> {
+  claim is_word_index(result, rows)
+
   var index = Map<Text, List<Size>>()
   for at, row in rows {
-    for word in Set.of(row.label.words) { index.get_or_insert(word, []).push(at) }
+    invariant is_word_index(index, rows[..at])
+
+    for done, word in row.label.words {
+      invariant is_word_index(index, rows[..at])
+      invariant every earlier in row.label.words[..done] { is_listed(index, earlier, at) }
+
+      list_once(edit index, word, at)
+    }
   }
 
   index
 }
 
+fn list_once(edit index: Map<Text, List<Size>>, word: Str, at: Size) {
+  claim is_listed(index, word, at)
+  claim every other: Text {
+    every row: Size {
+      if is_listed(old index, other, row) { is_listed(index, other, row) }
+    }
+  }
+
+  edit positions = index.get_or_insert(word, [])
+  if positions.last() != at { positions.push(at) }
+}
+
+spec fn is_value_index(index: [(Int, Isbn)], books: [Isbn]) -> Bool {
+  has_just_the_values(index, books) and every later in 0..index.size {
+    every earlier in 0..later { index[earlier].0 <= index[later].0 }
+  }
+}
+
+spec fn has_just_the_values(index: [(Int, Isbn)], books: [Isbn]) -> Bool {
+  (every pair in index { books.has(pair.1) and number.is_cell_value(pair.0, pair.1) })
+    and every book in books {
+      every value: Int {
+        if number.is_cell_value(value, book) { index.has((value, book)) }
+      }
+    }
+}
+
 fn index_cell_values(books: [Isbn]) -> List<(Int, Isbn)> {
+  claim is_value_index(result, books)
+
   var index = List<(Int, Isbn)>()
-  for book in books {
-    for value in number.cell_values(book) { index.push((value, book)) }
+  for at, book in books {
+    invariant has_just_the_values(index, books[..at])
+
+    index.append(number.cell_values(book).map(value => (value, book)))
   }
 
   index.sort_by(pair => pair.0)
@@ -86,6 +138,11 @@ pub fn Catalog.row_for(self, book: Isbn) -> Entry? {
 
 // Returns the rows that have this title, whatever state their numbers are in.
 pub fn Catalog.rows_titled(self, wanted: Label) -> List<Entry> {
+  claim every row in result { @rows.has(row) and row.label.agrees_with(wanted) }
+  claim every row in @rows {
+    if row.label.agrees_with(wanted) { result.has(row) }
+  }
+
   rarest = wanted.title_words.min_by(word => @rows_with_word.get(word)?.size else 0) else return []
   positions = @rows_with_word.get(rarest) else return []
   positions.filter(at => @rows[at].label.agrees_with(wanted)).map(at => @rows[at])
@@ -94,11 +151,23 @@ pub fn Catalog.rows_titled(self, wanted: Label) -> List<Entry> {
 pub fn Catalog.count_fitting(self, rounded: Rounded) -> Size { @fitting(rounded).size }
 
 pub fn Catalog.books_fitting(self, rounded: Rounded, at_most: Size) -> List<Isbn> {
+  claim every book in result { @holds(book) and rounded.fits(book) }
+  claim every book: Isbn {
+    if @holds(book) and rounded.fits(book) { result.has(book) or result.size == at_most }
+  }
+
   fitting = @fitting(rounded)
   fitting[..min(at_most, fitting.size)].map(pair => pair.1)
 }
 
 fn Catalog.fitting(self, rounded: Rounded) -> [(Int, Isbn)] {
+  claim every pair in result { @holds(pair.1) and rounded.fits(pair.1) }
+  claim every book: Isbn {
+    if @holds(book) and rounded.fits(book) {
+      any pair in result { pair.1 == book }
+    }
+  }
+
   (least, most) = rounded.bounds()
   from = @by_cell_value.partition_point(pair => pair.0 < least)
   to = @by_cell_value.partition_point(pair => pair.0 <= most)

@@ -114,6 +114,8 @@ pub fn Number.digits(self) -> Text {
 // Returns the least and the most that the number can have been. Programs differ in which way they
 // round a half, so both ends are included.
 pub fn Rounded.bounds(self) -> (Int, Int) {
+  claim every value: Int { (result.0 <= value <= result.1) == @is_rounding_of(value) }
+
   unit = 10.pow(@lost)
 
   // A number that was all zeros has no digits left.
@@ -121,8 +123,21 @@ pub fn Rounded.bounds(self) -> (Int, Int) {
   (middle - unit / 2, middle + unit / 2)
 }
 
+// Whether a value is within half a unit of the last digit that was kept.
+pub spec fn Rounded.is_rounding_of(self, value: Int) -> Bool {
+  opaque
+  unit = 10.power(max(@lost, 0))
+  -unit <= 2 * (value - (@kept.to_int() else 0) * unit) <= unit
+}
+
 // Whether either form of a book's number would have been rounded to this.
+pub spec fn Rounded.fits(self, book: Isbn) -> Bool {
+  any value: Int { is_cell_value(value, book) and @is_rounding_of(value) }
+}
+
 pub fn Rounded.could_be(self, book: Isbn) -> Bool {
+  claim result == @fits(book)
+
   (least, most) = @bounds()
   cell_values(book).any(value => least <= value <= most)
 }
@@ -130,5 +145,15 @@ pub fn Rounded.could_be(self, book: Isbn) -> Bool {
 // Returns the numbers that a spreadsheet could take a book's ISBN for. One that ends in X stays
 // text.
 pub fn cell_values(book: Isbn) -> List<Int> {
+  claim every value in result { is_cell_value(value, book) }
+  claim every value: Int {
+    if is_cell_value(value, book) { result.has(value) }
+  }
+
   [book.to_int(), isbn.ten_digit_form(book)?.to_int()].filter_map(value => value)
+}
+
+pub spec fn is_cell_value(value: Int, book: Isbn) -> Bool {
+  opaque
+  book.to_int() == value or isbn.ten_digit_form(book)?.to_int() == value
 }
