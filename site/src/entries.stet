@@ -5,6 +5,7 @@ import ./isbn
 import ./label { Label }
 import ./number { Number }
 import ./scan { Found }
+import ./spelling { spells }
 
 // The reader's decisions are filed under `id`, so it stays the same when other lines come and go.
 // `line` counts from 1, and `start` is where `written` begins in that line's bytes.
@@ -18,11 +19,34 @@ pub data Entry {
 }
 
 pub fn read(text: Str) -> List<Entry> {
-  var entries = List<Entry>()
-  for index, line in text.lines() { entries.append(read_line(line, index + 1)) }
+  claim are_read_from(result, text.lines())
+
+  var entries = read_lines(text.lines())
   tie_to_list(edit entries, text)
   number_repeats(edit entries)
   entries
+}
+
+// Each entry is written where it says, and each intact number that the scanner finds has an entry.
+pub spec fn are_read_from(entries: [Entry], lines: [Str]) -> Bool {
+  (every entry in entries {
+    lines.get(entry.line - 1) is some(line) and entry.is_written_in(line)
+  })
+    and every line in lines {
+      if scan.numbers_in(line) returns numbers { has_the_intact(entries, numbers) }
+    }
+}
+
+pub spec fn Entry.is_written_in(self, line: [u8]) -> Bool {
+  appears_at(line, @written, @start) and spells(@written, @number)
+}
+
+spec fn has_the_intact(entries: [Entry], numbers: [Found]) -> Bool {
+  every found in numbers {
+    if found.number is :intact(_, _) {
+      any entry in entries { entry.number == found.number }
+    }
+  }
 }
 
 // Returns what to call an entry in a sentence.
@@ -30,7 +54,23 @@ pub fn Entry.name(self) -> Text {
   if @label.title.is_empty() { "line {@line}" } else { @label.title }
 }
 
+fn read_lines(lines: [Str]) -> List<Entry> {
+  claim are_read_from(result, lines)
+
+  var entries = List<Entry>()
+  for index, line in lines {
+    invariant are_read_from(entries, lines[..index])
+
+    entries.append(read_line(line, index + 1))
+  }
+
+  entries
+}
+
 fn read_line(text: Str, line: Size) -> List<Entry> {
+  claim every entry in result { entry.line == line and entry.is_written_in(text) }
+  claim if scan.numbers_in(text) returns numbers { has_the_intact(result, numbers) }
+
   numbers = scan.numbers_in(text)
   words = label.read(parts_between(text, numbers))
   if numbers.is_empty() {
@@ -60,6 +100,11 @@ fn parts_between(text: Str, numbers: [Found]) -> List<Str> {
 
 // A book's row often has a barcode too, or a second column with the other form of its number.
 fn without_extras(numbers: [Found]) -> List<Found> {
+  claim every found in result { numbers.has(found) }
+  claim every found in numbers {
+    if found.number is :intact(_, _) { result.has(found) }
+  }
+
   likely = numbers.filter(found => is_likely_isbn(found.number))
   if likely.is_empty() { return numbers }
   likely.filter(found => not likely.any(other => is_worse_copy(found.number, other.number)))
@@ -84,6 +129,8 @@ fn is_worse_copy(number: Number, better: Number) -> Bool {
 // A rounded number with no title could be another book on another list, so a decision about it
 // holds only for this very text.
 fn tie_to_list(edit entries: List<Entry>, text: Str) {
+  claim differ_only_in_ids(entries, old entries)
+
   if not entries.any(is_anonymous) { return }
   fingerprint = codec.hex(sha256.sha256(text))
   for edit entry in entries {
@@ -97,10 +144,16 @@ fn is_anonymous(entry: Entry) -> Bool {
 
 // Two entries that read the same may be different books, and each needs its own approval.
 fn number_repeats(edit entries: List<Entry>) {
+  claim differ_only_in_ids(entries, old entries)
+
   var counts = Map<Text, Int>()
   for edit entry in entries {
     count = (counts.get(entry.id) else 0) + 1
     counts[entry.id] = count
     entry.id += "\n{count}"
   }
+}
+
+spec fn differ_only_in_ids(now: [Entry], was: [Entry]) -> Bool {
+  now.size == was.size and every at, entry in was { now[at] == Entry { ..entry, id: now[at].id } }
 }
