@@ -80,6 +80,16 @@ test "lost zeros can be approved together, which approves nothing else" {
   expect counts(tab) == "5 7 5"
 }
 
+test "approving lost zeros together leaves the reader's other decisions as they were" {
+  tab = open_with("Emma\t141439580\nCirce\t316556343\nJane Eyre\t141441143\n1984\t451524934", "")
+  tab.click("Set aside Emma")
+  tab.type("Number for Circe", "9780486282114")
+  tab.click("Use this number for Circe")
+  tab.click("Approve the 2 that lost leading zeros")
+  expect tab.texts(css(".stamp")) == ["Set aside", "Corrected", "Approved", "Approved"]
+  expect tab.texts(css(".fate .isbn")) == ["978-0486282114", "978-0141441146", "978-0451524935"]
+}
+
 test "a card says so when more holdings fit than it shows" {
   candidates = List.filled_by(150, n => "9780141439{n + 100}")
   tab = open_with("9.78E+12", candidates.filter(text => isbn.is_valid_thirteen(text)).join("\n"))
