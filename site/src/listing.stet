@@ -20,11 +20,27 @@ pub Row is fields.Fields
 
 pub fn rows(books: Books, decisions: Decisions, catalog: Catalog) -> List<Row> {
   claim result.map(row => row.book) == books.keys()
+  claim every row in result {
+    books.get(row.book) is some(named) and has_its_own_title(row, named, catalog)
+  }
 
   books.map((book, named) => row(book, named, decisions, catalog))
 }
 
+// A book has the title of an entry that names it. If none has one, it has the library's, if any.
+spec fn has_its_own_title(row: Row, named: [Entry], catalog: Catalog) -> Bool {
+  if any entry in named { entry.label.title != "" } {
+    row.title != "" and any entry in named {
+      entry.label.title == row.title and entry.label.details == row.details
+    }
+  } else {
+    row.details == "" and row.title == (catalog.row_for(row.book)?.label.title else "")
+  }
+}
+
 fn row(book: Isbn, named: [Entry], decisions: Decisions, catalog: Catalog) -> Row {
+  claim result.book == book and has_its_own_title(result, named, catalog)
+
   own = copy named.first_where(entry => not entry.label.title.is_empty())?.label
   held = catalog.row_for(book)?.label
   Row {
