@@ -1,7 +1,9 @@
 // Suggests which book an entry may mean. Nothing here puts a book on a list.
 import ./catalog { Catalog }
 import ./entries { Entry }
+import ./grounds { is_founded, is_founded_on_digits, is_one_slip }
 import ./isbn { Isbn }
+import ./label { Label }
 import ./number { Number, Rounded, with_zeros }
 
 // 9.78E+12 fits nearly every book, and nobody would read through more guesses than this.
@@ -33,20 +35,29 @@ pub fn for_entry(entry: Entry, catalog: Catalog) -> List<Guess> {
     every guess in result { catalog.holds(guess.book) }
   }
 
-  titled = catalog.rows_titled(entry.label).filter_map(row => row.number.intact_book())
-  var proposed = from_digits(entry.number, titled, catalog)
-  for book in titled {
-    proposed.push(Guess { book, digits: book, repair: :match_title })
-  }
+  claim every guess in result { is_founded(guess, entry, catalog) }
 
+  titled = books_titled(entry.label, catalog)
+  var proposed = from_digits(entry.number, titled, catalog)
+    + titled.map(book => Guess { book, digits: book, repair: :match_title })
   proposed.sort_by(guess => rank(guess.repair, titled.has(guess.book)))
+  shortlist(proposed.filter(guess => is_worth_offering(guess, entry.number, catalog)))
+}
+
+fn books_titled(label: Label, catalog: Catalog) -> List<Isbn> {
+  claim every book: Isbn { result.has(book) == grounds.has_title(book, label, catalog) }
+
+  catalog.rows_titled(label).filter_map(row => row.number.intact_book())
+}
+
+// Keeps the first guess for each book, for as long as there's room.
+fn shortlist(proposed: [Guess]) -> List<Guess> {
+  claim every guess in result { proposed.has(guess) }
 
   var guesses = List<Guess>()
   for guess in proposed {
     is_new = not guesses.any(other => other.book == guess.book)
-    if is_new and guesses.size < max_guesses and is_worth_offering(guess, entry.number, catalog) {
-      guesses.push(guess)
-    }
+    if is_new and guesses.size < max_guesses { guesses.push(guess) }
   }
 
   guesses
@@ -69,6 +80,8 @@ table rank(repair: Repair, title_agrees: Bool) -> Int {
 
 // `titled` has the held books whose title is the entry's.
 fn from_digits(number: Number, titled: [Isbn], catalog: Catalog) -> List<Guess> {
+  claim every guess in result { is_founded_on_digits(guess, number) }
+
   match number {
     :missing => []
     :rounded(rounded) => {
@@ -92,7 +105,9 @@ fn completion(rounded: Rounded, book: Isbn) -> Guess {
 
 // Returns the valid numbers that are one slip away, once any leading zeros are back.
 fn slips(written: Str) -> List<Guess> {
-  tries = same_length_slips(with_zeros(written)) + other_length_slips(written)
+  claim every guess in result { grounds.mends_a_slip(guess, written) }
+
+  tries = same_length_slips(written) + other_length_slips(written)
   tries.filter_map(((digits, repair)) => some(Guess {
     book: try isbn.parse(digits),
     digits,
@@ -100,11 +115,16 @@ fn slips(written: Str) -> List<Guess> {
   }))
 }
 
-fn same_length_slips(digits: Str) -> List<(Text, Repair)> {
+fn same_length_slips(written: Str) -> List<(Text, Repair)> {
+  claim are_slips_of(result, written)
+
+  digits = with_zeros(written)
   var tries = List<(Text, Repair)>()
   for at in 0..digits.size {
-    (before, here, after) = (digits[..at], Char(digits[at]), digits[at + 1..])
-    for symbol in symbols.chars { tries.push(("{before}{symbol}{after}", :change(at))) }
+    invariant are_slips_of(tries, written)
+
+    (before, here, after) = (digits[..at], digits[at..at + 1], digits[at + 1..])
+    tries.append(with_each_symbol(before, after, :change(at)))
     if not after.is_empty() {
       tries.push(("{before}{after[..1]}{here}{after[1..]}", :swap(at)))
     }
@@ -114,12 +134,29 @@ fn same_length_slips(digits: Str) -> List<(Text, Repair)> {
 }
 
 fn other_length_slips(digits: Str) -> List<(Text, Repair)> {
+  claim are_slips_of(result, digits)
+
   var tries = List<(Text, Repair)>()
   for at in 0..=digits.size {
+    invariant are_slips_of(tries, digits)
+
     (before, rest) = (digits[..at], digits[at..])
-    for symbol in symbols.chars { tries.push(("{before}{symbol}{rest}", :insert(at))) }
+    tries.append(with_each_symbol(before, rest, :insert(at)))
     if not rest.is_empty() { tries.push(("{before}{rest[1..]}", :remove(at))) }
   }
 
   tries
+}
+
+fn with_each_symbol(before: Str, after: Str, repair: Repair) -> List<(Text, Repair)> {
+  claim every tried in result {
+    tried.1 == repair
+      and any symbol in symbols.bytes { tried.0.bytes == before.bytes + [symbol] + after.bytes }
+  }
+
+  symbols.bytes.map(symbol => ("{before}{Char(symbol)}{after}", repair))
+}
+
+spec fn are_slips_of(tries: [(Text, Repair)], written: [u8]) -> Bool {
+  every tried in tries { is_one_slip(written, tried.0, tried.1) }
 }
