@@ -21,6 +21,9 @@ pub data Entry {
 pub fn read(text: Str) -> List<Entry> {
   claim are_read_from(result, text.lines())
 
+  // An approval of one entry never counts for another.
+  claim have_distinct_ids(result)
+
   var entries = read_lines(text.lines())
   tie_to_list(edit entries, text)
   number_repeats(edit entries)
@@ -145,12 +148,54 @@ fn is_anonymous(entry: Entry) -> Bool {
 // Two entries that read the same may be different books, and each needs its own approval.
 fn number_repeats(edit entries: List<Entry>) {
   claim differ_only_in_ids(entries, old entries)
+  claim have_distinct_ids(entries)
 
+  spec was = entries
   var counts = Map<Text, Int>()
-  for edit entry in entries {
-    count = (counts.get(entry.id) else 0) + 1
-    counts[entry.id] = count
-    entry.id += "\n{count}"
+  for at in 0..entries.size {
+    invariant differ_only_in_ids(entries, was)
+    invariant every later in at..entries.size { entries[later].id == was[later].id }
+    invariant every _, count in counts { count >= 1 }
+    invariant have_distinct_ids(entries[..at])
+    invariant every done in 0..at {
+      any count in 1..=(counts.get(was[done].id) else 0) {
+        is_numbered(entries[done].id, was[done].id, count)
+      }
+    }
+
+    count = (counts.get(entries[at].id) else 0) + 1
+    counts[entries[at].id] = count
+    entries[at].id += "\n{count}"
+    prove is_numbered(entries[at].id, was[at].id, count)
+  }
+}
+
+spec fn is_numbered(id: [u8], stem: [u8], count: Int) -> Bool {
+  opaque
+  id == stem + "\n" + signed_decimal(count)
+}
+
+proof fn an_id_is_numbered_one_way(
+  id: [u8],
+  stem: [u8],
+  count: Int,
+  other_stem: [u8],
+  other_count: Int,
+) {
+  about is_numbered(id, stem, count), is_numbered(id, other_stem, other_count)
+
+  require is_numbered(id, stem, count) and is_numbered(id, other_stem, other_count)
+
+  claim stem == other_stem and count == other_count
+
+  prove id[stem.size] == '\n' and id[other_stem.size] == '\n'
+  prove stem.size == other_stem.size
+  prove signed_decimal(count) == signed_decimal(other_count)
+}
+
+spec fn have_distinct_ids(entries: [Entry]) -> Bool {
+  every later in 0..entries.size {
+    every earlier in 0..later { entries[earlier].id != entries[later].id }
   }
 }
 
