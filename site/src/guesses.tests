@@ -73,3 +73,40 @@ test "any one wrong digit in a held number is noticed and traced" (serial: u32, 
   expect for_entry(entry, Catalog(isbn.printed(book)))
     == [Guess { book, digits: book, repair: :change(at) }]
 }
+
+// This compares two finished numbers, where the code builds each slip, and shares nothing with it.
+fn are_a_slip_apart(written: Str, held: Str) -> Bool {
+  (short, long) = if written.size < held.size { (written, held) } else { (held, written) }
+  for at in 0..long.size {
+    if "{long[..at]}{long[at + 1..]}" == short { return true }
+  }
+
+  whole = written.pad_start(10, '0')
+  if whole.size != held.size { return false }
+  match List.filled_by(held.size, at => at).filter(at => whole[at] != held[at]) {
+    [] | [_] => true
+    [left, right] => right == left + 1 and whole[left] == held[right] and whole[right] == held[left]
+    else => false
+  }
+}
+
+test "among many near numbers, the guesses are just those that a plain comparison finds" {
+  held = List.filled_by(60, n => book_numbered(14143900 + 7 * n))
+  catalog = Catalog(held.map(book => isbn.printed(book)).join("\n"))
+  form = each(Text(held[8]), isbn.ten_digit_form(held[8]) else panic("it begins with 978"))
+  for at in 0..form.size - 1 {
+    (before, here, next, after) =
+      (form[..at], form[at..at + 1], form[at + 1..at + 2], form[at + 2..])
+    for slip in ["{next}{here}", "{here}", "{here}{here}{next}", "{here}2", "62"] {
+      written = "{before}{slip}{after}"
+      entry = entries.read(written)[0]
+      expected = held.filter(
+        book => isbn.parse(written) != book
+          and (are_a_slip_apart(written, book)
+            or are_a_slip_apart(written, isbn.ten_digit_form(book) else ""))
+      )
+      offered = for_entry(entry, catalog).map(guess => guess.book)
+      expect offered.filter(book => held.has(book)).sorted() == expected
+    }
+  }
+}
