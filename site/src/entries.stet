@@ -70,7 +70,8 @@ fn read_lines(lines: [Str]) -> List<Entry> {
   entries
 }
 
-fn read_line(text: Str, line: Size) -> List<Entry> {
+// The ids are left unfinished, since they depend on the rest of the list.
+pub fn read_line(text: Str, line: Size) -> List<Entry> {
   claim every entry in result { entry.line == line and entry.is_written_in(text) }
   claim if scan.numbers_in(text) returns numbers { has_the_intact(result, numbers) }
 

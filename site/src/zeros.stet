@@ -4,7 +4,7 @@ import ./entries { Entry }
 import ./guesses
 import ./isbn { Isbn }
 import ./number
-import ./spelling
+import ./spelling { always_ends_cell }
 
 // Returns the entries whose best guess is to put their zeros back. One that shares a title with
 // another number is left out, since it's as likely to be the row's id in some database.
@@ -48,17 +48,63 @@ pub proof fn plain_cases_only_add_zeros(lines: [Str], reading: [Entry], catalog:
 
 // Returns a list's text, with the zeros back on each number that they'd make valid.
 pub fn restore(text: Str) -> Text {
-  var lines = text.lines().map(line => Text(line))
-
-  // Going backward leaves the offsets of a line's earlier numbers as they were.
-  for entry in reverse entries.read(text) {
-    :lost_zeros(digits, _) = entry.number else continue
-    line = lines[entry.line - 1]
-    rest = line[entry.start + entry.written.size..]
-    lines[entry.line - 1] = "{line[..entry.start]}{number.with_zeros(digits)}{rest}"
+  claim if every line in text.lines() { entries.read_line(line, 1) returns _ } {
+    result.bytes == text.lines().map(line => mended(line, entries.read_line(line, 1))).join("\n")
   }
 
-  lines.join("\n")
+  text.lines().map(line => restore_line(line)).join("\n")
+}
+
+fn restore_line(line: Str) -> Text {
+  claim if entries.read_line(line, 1) returns on_line { result.bytes == mended(line, on_line) }
+
+  // No cell is split, or merged with the next.
+  claim dividers(result) == dividers(line)
+
+  on_line = entries.read_line(line, 1)
+  var restored = "", from: Size = 0
+  for at, entry in on_line {
+    invariant from <= line.size and dividers(restored) == dividers(line.bytes[..from])
+    invariant every to in from..=line.size {
+      restored.bytes + line.bytes[from..to] == mended(line.bytes[..to], on_line[..at])
+    }
+
+    :lost_zeros(digits, _) = entry.number else continue
+    proof zeros_add_no_divider(line, from, entry, digits)
+    restored += line[from..entry.start] + number.with_zeros(digits)
+    from = entry.start + entry.written.size
+  }
+
+  restored + line[from..]
+}
+
+// The line with each number that lost its zeros written out in ten digits, and all else as it was.
+spec fn mended(line: [u8], on_line: [Entry]) -> [u8] {
+  last = on_line.last() else return line
+  (others, end) = (on_line[..on_line.size - 1], last.start + last.written.size)
+  if last.number is :lost_zeros(digits, _) and end <= line.size {
+    mended(line[..last.start], others) + number.padded(digits) + line[end..]
+  } else {
+    mended(line, others)
+  }
+}
+
+spec fn dividers(line: [u8]) -> [u8] { line.filter(always_ends_cell) }
+
+proof fn zeros_add_no_divider(line: [u8], from: Size, entry: Entry, digits: [u8]) {
+  require entry.is_written_in(line) and entry.number is :lost_zeros(own, _) and own.bytes == digits
+
+  spec end = entry.start + entry.written.size
+  claim if from <= entry.start {
+    dividers(line[..end])
+      == dividers(line[..from]) + dividers(line[from..entry.start] + number.padded(digits))
+  }
+
+  prove every byte in number.padded(digits) { not always_ends_cell(byte) }
+  prove dividers(number.padded(digits)) == [] and dividers(entry.written) == []
+  prove if from <= entry.start {
+    line[..end] == line[..from] + line[from..entry.start] + entry.written.bytes
+  }
 }
 
 expect restore("Brontë\t141441143\n\n61120081, 141439581, 141439580;")
@@ -66,6 +112,22 @@ expect restore("Brontë\t141441143\n\n61120081, 141439581, 141439580;")
 
 expect restore("9.78033E+12\n1.4144E+08") == "9.78033E+12\n1.4144E+08"
 expect restore("Emma,141439580,0,FIC") == "Emma,0141439580,0,FIC"
+
+test "zeros go back on each number that lost them, and the other cells stay as they were" {
+  (was, now) = each(
+    ("61120081", "0061120081"),
+    ("38549081x", "038549081X"),
+    ("141439580.00", "0141439580"),
+    ("1.41439580E+08", "0141439580"),
+    ("1.4143958E+08", "1.4143958E+08"),
+    ("141439581", "141439581"),
+    ("0-14-143958-0", "0-14-143958-0"),
+  )
+  divider = each("\t", ",", ";", " | ")
+  restored = restore(["Brontë", was, "0", "141441143", "FIC"].join(divider))
+  expect restored == ["Brontë", now, "0", "0141441143", "FIC"].join(divider)
+  expect Catalog(restored).holds("9780141441146") and restore(restored) == restored
+}
 
 test "a short number beside a book's own ISBN isn't a plain case" {
   reading = entries.read("Emma\t141439580\n61120081\tCirce\t0316556343\n141441143, 451524934")
