@@ -50,3 +50,9 @@ pub spec fn is_one_slip(written: [u8], repaired: [u8], repair: Repair) -> Bool {
     else => false
   }
 }
+
+// A guess helps if it leads to some other book that's held, or is the entry's own with its zeros.
+pub spec fn is_of_use(book: Isbn, number: Number, catalog: Catalog) -> Bool {
+  (catalog.holds(book) and number.intact_book() != book)
+    or (number is :lost_zeros(_, own) and own == book)
+}

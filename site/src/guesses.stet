@@ -36,12 +36,50 @@ pub fn for_entry(entry: Entry, catalog: Catalog) -> List<Guess> {
   }
 
   claim every guess in result { is_founded(guess, entry, catalog) }
+  claim has_no_book_twice(result) and result.size <= 12
+
+  // A fair guess is only left out for want of room.
+  spec is_crowded =
+    result.size == 12 or (entry.number is :rounded(rounded) and fits_a_dozen(rounded, catalog))
+  claim every fair: Guess {
+    if is_founded(fair, entry, catalog) and grounds.is_of_use(fair.book, entry.number, catalog) {
+      offers(result, fair.book) or (is_crowded and not result.is_empty())
+    }
+  }
 
   titled = books_titled(entry.label, catalog)
   var proposed = from_digits(entry.number, titled, catalog)
     + titled.map(book => Guess { book, digits: book, repair: :match_title })
   proposed.sort_by(guess => rank(guess.repair, titled.has(guess.book)))
-  shortlist(proposed.filter(guess => is_worth_offering(guess, entry.number, catalog)))
+  worthwhile = proposed.filter(guess => is_worth_offering(guess, entry.number, catalog))
+  prove every book in titled { offers(proposed, book) }
+  prove every fair: Guess {
+    if is_founded(fair, entry, catalog) and grounds.is_of_use(fair.book, entry.number, catalog) {
+      offers(worthwhile, fair.book)
+        or (entry.number is :rounded(rounded)
+          and fits_a_dozen(rounded, catalog)
+          and not worthwhile.is_empty())
+    }
+  } by {
+    cases is_founded_on_digits(fair, entry.number)
+  }
+
+  shortlist(worthwhile)
+}
+
+spec fn offers(guesses: [Guess], book: Isbn) -> Bool {
+  any guess in guesses { guess.book == book }
+}
+
+spec fn has_no_book_twice(guesses: [Guess]) -> Bool {
+  every later in 0..guesses.size {
+    every earlier in 0..later { guesses[earlier].book != guesses[later].book }
+  }
+}
+
+spec fn fits_a_dozen(rounded: Rounded, catalog: Catalog) -> Bool {
+  opaque
+  if catalog.books_fitting(rounded, 12) returns books { books.size == 12 }
 }
 
 fn books_titled(label: Label, catalog: Catalog) -> List<Isbn> {
@@ -53,6 +91,8 @@ fn books_titled(label: Label, catalog: Catalog) -> List<Isbn> {
 // Keeps the first guess for each book, for as long as there's room.
 fn shortlist(proposed: [Guess]) -> List<Guess> {
   claim every guess in result { proposed.has(guess) }
+  claim has_no_book_twice(result) and result.size <= 12
+  claim result.size == 12 or every guess in proposed { offers(result, guess.book) }
 
   var guesses = List<Guess>()
   for guess in proposed {
@@ -81,14 +121,18 @@ table rank(repair: Repair, title_agrees: Bool) -> Int {
 // `titled` has the held books whose title is the entry's.
 fn from_digits(number: Number, titled: [Isbn], catalog: Catalog) -> List<Guess> {
   claim every guess in result { is_founded_on_digits(guess, number) }
+  claim every fair: Guess {
+    if is_founded_on_digits(fair, number) and grounds.is_of_use(fair.book, number, catalog) {
+      offers(result, fair.book)
+        or (number is :rounded(rounded)
+          and fits_a_dozen(rounded, catalog)
+          and any guess in result { catalog.holds(guess.book) })
+    }
+  }
 
   match number {
     :missing => []
-    :rounded(rounded) => {
-      fitting =
-        titled.filter(book => rounded.could_be(book)) + catalog.books_fitting(rounded, max_guesses)
-      fitting.map(book => completion(rounded, book))
-    }
+    :rounded(rounded) => completions(rounded, titled, catalog)
     :lost_zeros(digits, book) =>
       [Guess { book, digits: with_zeros(digits), repair: :restore_zeros }] + slips(digits)
     // Even an intact number may have slipped, since the check misses a swap of digits that are 5
@@ -97,7 +141,32 @@ fn from_digits(number: Number, titled: [Isbn], catalog: Catalog) -> List<Guess> 
   }
 }
 
+fn completions(rounded: Rounded, titled: [Isbn], catalog: Catalog) -> List<Guess> {
+  claim every guess in result {
+    guess.repair is :complete_rounded and rounded.fits(guess.book)
+  }
+
+  claim every book: Isbn {
+    if catalog.holds(book) and rounded.fits(book) {
+      offers(result, book)
+        or (fits_a_dozen(rounded, catalog) and any guess in result { catalog.holds(guess.book) })
+    }
+  }
+
+  fitting = catalog.books_fitting(rounded, max_guesses)
+  var guesses = titled.filter(book => rounded.could_be(book)).map(book => completion(rounded, book))
+  guesses.append(fitting.map(book => completion(rounded, book)))
+  prove every book in fitting { offers(guesses, book) }
+  prove if fitting.size == 12 {
+    fits_a_dozen(rounded, catalog) and catalog.holds(fitting[0]) and offers(guesses, fitting[0])
+  }
+
+  guesses
+}
+
 fn completion(rounded: Rounded, book: Isbn) -> Guess {
+  claim result.book == book and result.repair is :complete_rounded
+
   is_old_form = rounded.kept.size + rounded.lost <= 10
   digits = if is_old_form and isbn.ten_digit_form(book) is some(ten) { ten } else { book }
   Guess { book, digits, repair: :complete_rounded }
@@ -106,28 +175,69 @@ fn completion(rounded: Rounded, book: Isbn) -> Guess {
 // Returns the valid numbers that are one slip away, once any leading zeros are back.
 fn slips(written: Str) -> List<Guess> {
   claim every guess in result { grounds.mends_a_slip(guess, written) }
+  claim every fair: Guess {
+    if grounds.mends_a_slip(fair, written) { result.has(fair) }
+  }
 
   tries = same_length_slips(written) + other_length_slips(written)
-  tries.filter_map(((digits, repair)) => some(Guess {
-    book: try isbn.parse(digits),
-    digits,
-    repair,
-  }))
+  prove every fair: Guess {
+    if grounds.mends_a_slip(fair, written) { tries.has((fair.digits, fair.repair)) }
+  } by {
+    prove can_make(written, fair.digits, fair.repair)
+  }
+
+  valid_ones(tries)
+}
+
+fn valid_ones(tries: [(Text, Repair)]) -> List<Guess> {
+  claim every guess: Guess {
+    result.has(guess)
+      == (tries.has((guess.digits, guess.repair)) and isbn.parse(guess.digits) == guess.book)
+  }
+
+  var valid = List<Guess>()
+  for at, (digits, repair) in tries {
+    invariant every guess: Guess {
+      valid.has(guess)
+        == (tries[..at].has((guess.digits, guess.repair))
+          and isbn.parse(guess.digits) == guess.book)
+    }
+
+    if isbn.parse(digits) is some(book) { valid.push(Guess { book, digits, repair }) }
+  }
+
+  valid
 }
 
 fn same_length_slips(written: Str) -> List<(Text, Repair)> {
   claim are_slips_of(result, written)
+  claim every repair: Repair {
+    if repair is :change(_) | :swap(_) { has_all(result, written, repair) }
+  }
+
+  var tries = List<(Text, Repair)>()
+  for at in 0..with_zeros(written).size {
+    invariant are_slips_of(tries, written)
+    invariant every repair: Repair {
+      if repair is :change(done) | :swap(done) and done < at { has_all(tries, written, repair) }
+    }
+
+    tries.append(changes_and_swap(written, at))
+  }
+
+  tries
+}
+
+fn changes_and_swap(written: Str, at: Size) -> List<(Text, Repair)> {
+  claim are_slips_of(result, written)
+  claim has_all(result, written, :change(at))
+  claim has_all(result, written, :swap(at))
 
   digits = with_zeros(written)
-  var tries = List<(Text, Repair)>()
-  for at in 0..digits.size {
-    invariant are_slips_of(tries, written)
-
-    (before, here, after) = (digits[..at], digits[at..at + 1], digits[at + 1..])
-    tries.append(with_each_symbol(before, after, :change(at)))
-    if not after.is_empty() {
-      tries.push(("{before}{after[..1]}{here}{after[1..]}", :swap(at)))
-    }
+  (before, here, after) = (digits[..at], digits[at..at + 1], digits[at + 1..])
+  var tries = with_each_symbol(before, after, :change(at))
+  if not after.is_empty() {
+    tries.push(("{before}{after[..1]}{here}{after[1..]}", :swap(at)))
   }
 
   tries
@@ -135,16 +245,31 @@ fn same_length_slips(written: Str) -> List<(Text, Repair)> {
 
 fn other_length_slips(digits: Str) -> List<(Text, Repair)> {
   claim are_slips_of(result, digits)
-
-  var tries = List<(Text, Repair)>()
-  for at in 0..=digits.size {
-    invariant are_slips_of(tries, digits)
-
-    (before, rest) = (digits[..at], digits[at..])
-    tries.append(with_each_symbol(before, rest, :insert(at)))
-    if not rest.is_empty() { tries.push(("{before}{rest[1..]}", :remove(at))) }
+  claim every repair: Repair {
+    if repair is :insert(_) | :remove(_) { has_all(result, digits, repair) }
   }
 
+  var tries = List<(Text, Repair)>()
+  for at in 0..digits.size + 1 {
+    invariant are_slips_of(tries, digits)
+    invariant every repair: Repair {
+      if repair is :insert(done) | :remove(done) and done < at { has_all(tries, digits, repair) }
+    }
+
+    tries.append(insertions_and_removal(digits, at))
+  }
+
+  tries
+}
+
+fn insertions_and_removal(digits: Str, at: Size) -> List<(Text, Repair)> {
+  claim are_slips_of(result, digits)
+  claim has_all(result, digits, :insert(at))
+  claim has_all(result, digits, :remove(at))
+
+  (before, rest) = (digits[..at], digits[at..])
+  var tries = with_each_symbol(before, rest, :insert(at))
+  if not rest.is_empty() { tries.push(("{before}{rest[1..]}", :remove(at))) }
   tries
 }
 
@@ -154,9 +279,48 @@ fn with_each_symbol(before: Str, after: Str, repair: Repair) -> List<(Text, Repa
       and any symbol in symbols.bytes { tried.0.bytes == before.bytes + [symbol] + after.bytes }
   }
 
+  claim every repaired: Text {
+    if repaired.get(before.size) is some(symbol)
+        and is_symbol(symbol)
+        and repaired.bytes == before.bytes + [symbol] + after.bytes {
+      result.has((repaired, repair))
+    }
+  }
+
+  prove every byte: u8 {
+    if is_symbol(byte) { symbols[min(byte - '0', 10)] == byte }
+  }
+
+  prove every byte: u8 {
+    if is_symbol(byte) { symbols.bytes.has(byte) }
+  }
+
   symbols.bytes.map(symbol => ("{before}{Char(symbol)}{after}", repair))
 }
 
 spec fn are_slips_of(tries: [(Text, Repair)], written: [u8]) -> Bool {
   every tried in tries { is_one_slip(written, tried.0, tried.1) }
 }
+
+// Whether `tries` has every number that this repair can make.
+spec fn has_all(tries: [(Text, Repair)], written: [u8], repair: Repair) -> Bool {
+  every repaired: Text {
+    if can_make(written, repaired, repair) { tries.has((repaired, repair)) }
+  }
+}
+
+spec fn can_make(written: [u8], repaired: [u8], repair: Repair) -> Bool {
+  opaque
+
+  claim if result {
+    match repair {
+      :change(at) | :swap(at) => at < max(written.size, 10)
+      :insert(at) | :remove(at) => at <= written.size
+      else => false
+    }
+  }
+
+  is_one_slip(written, repaired, repair) and repaired.all(is_symbol)
+}
+
+spec fn is_symbol(byte: u8) -> Bool { byte is '0'..='9' | 'X' }
