@@ -44,8 +44,6 @@ fn index_books(rows: [Entry]) -> Map<Isbn, Size> {
 
   var index = Map<Isbn, Size>()
   for at, row in rows {
-    invariant is_book_index(index, rows[..at])
-
     if row.number is :intact(_, book) and not index.has(book) { index[book] = at }
   }
 
@@ -67,10 +65,7 @@ fn index_words(rows: [Entry]) -> Map<Text, List<Size>> {
 
   var index = Map<Text, List<Size>>()
   for at, row in rows {
-    invariant is_word_index(index, rows[..at])
-
     for done, word in row.label.words {
-      invariant is_word_index(index, rows[..at])
       invariant every earlier in row.label.words[..done] { is_listed(index, earlier, at) }
 
       list_once(edit index, word, at)

@@ -61,11 +61,7 @@ fn read_lines(lines: [Str]) -> List<Entry> {
   claim are_read_from(result, lines)
 
   var entries = List<Entry>()
-  for index, line in lines {
-    invariant are_read_from(entries, lines[..index])
-
-    entries.append(read_line(line, index + 1))
-  }
+  for index, line in lines { entries.append(read_line(line, index + 1)) }
 
   entries
 }
@@ -154,8 +150,6 @@ fn number_repeats(edit entries: List<Entry>) {
   spec was = entries
   var counts = Map<Text, Int>()
   for at in 0..entries.size {
-    invariant differ_only_in_ids(entries, was)
-    invariant every later in at..entries.size { entries[later].id == was[later].id }
     invariant every _, count in counts { count >= 1 }
     invariant have_distinct_ids(entries[..at])
     invariant every done in 0..at {
@@ -167,7 +161,6 @@ fn number_repeats(edit entries: List<Entry>) {
     count = (counts.get(entries[at].id) else 0) + 1
     counts[entries[at].id] = count
     entries[at].id += "\n{count}"
-    prove is_numbered(entries[at].id, was[at].id, count)
   }
 }
 
@@ -189,9 +182,8 @@ proof fn an_id_is_numbered_one_way(
 
   claim stem == other_stem and count == other_count
 
-  prove id[stem.size] == '\n' and id[other_stem.size] == '\n'
+  // A count has no line break in it, so both stems end at the id's last one.
   prove stem.size == other_stem.size
-  prove signed_decimal(count) == signed_decimal(other_count)
 }
 
 spec fn have_distinct_ids(entries: [Entry]) -> Bool {

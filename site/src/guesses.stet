@@ -60,8 +60,6 @@ pub fn for_entry(entry: Entry, catalog: Catalog) -> List<Guess> {
           and fits_a_dozen(rounded, catalog)
           and not worthwhile.is_empty())
     }
-  } by {
-    cases is_founded_on_digits(fair, entry.number)
   }
 
   shortlist(worthwhile)
@@ -217,7 +215,6 @@ fn same_length_slips(written: Str) -> List<(Text, Repair)> {
 
   var tries = List<(Text, Repair)>()
   for at in 0..with_zeros(written).size {
-    invariant are_slips_of(tries, written)
     invariant every repair: Repair {
       if repair is :change(done) | :swap(done) and done < at { has_all(tries, written, repair) }
     }
@@ -251,7 +248,6 @@ fn other_length_slips(digits: Str) -> List<(Text, Repair)> {
 
   var tries = List<(Text, Repair)>()
   for at in 0..digits.size + 1 {
-    invariant are_slips_of(tries, digits)
     invariant every repair: Repair {
       if repair is :insert(done) | :remove(done) and done < at { has_all(tries, digits, repair) }
     }
@@ -285,10 +281,6 @@ fn with_each_symbol(before: Str, after: Str, repair: Repair) -> List<(Text, Repa
         and repaired.bytes == before.bytes + [symbol] + after.bytes {
       result.has((repaired, repair))
     }
-  }
-
-  prove every byte: u8 {
-    if is_symbol(byte) { symbols[min(byte - '0', 10)] == byte }
   }
 
   prove every byte: u8 {

@@ -57,5 +57,6 @@ pub proof fn a_slip_is_noticed(book: Isbn, slipped: Str, at: Size) {
   require every other in 0..13 { (slipped[other] == book[other]) == (other != at) }
   claim isbn.parse(slipped) is none
 
+  // Each place has its own weight in the sum, so they're taken one at a time.
   prove not isbn.is_valid_thirteen(slipped) by { cases at }
 }

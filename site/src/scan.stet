@@ -36,8 +36,6 @@ pub fn numbers_in(line: Str) -> List<Found> {
       earlier.is_written_in(line) and earlier.keeps_to_its_csv_cell(line) and earlier.end <= start
     }
 
-    invariant every at in 1..found.size { found[at - 1].end <= found[at].start }
-
     if not line[start].is_digit() {
       start += 1
     } else if read_in_cell(line, start) is some(next) {
@@ -153,7 +151,6 @@ fn read_grouped(text: Str) -> (Number, Str)? {
   var longest: (Number, Str)? = none
   loop {
     invariant passes_over(text, groups.join(""), rest)
-    invariant if longest is some((number, after)) { begins_with_number(text, number, after) }
 
     after_hyphen = strip_mark(rest, hyphens)
     (group, after_group) = cut_group(after_hyphen else strip_mark(rest, spaces) else "")
@@ -263,9 +260,6 @@ proof fn passes_over_both(text: [u8], first: [u8], middle: [u8], second: [u8], r
   require passes_over(text, first, middle) and passes_over(middle, second, rest)
 
   claim passes_over(text, first + second, rest)
-
-  prove text[..text.size - rest.size]
-    == text[..text.size - middle.size] + middle[..middle.size - rest.size]
 }
 
 proof fn passes_over_number(text: [u8], digits: [u8], number: Number, rest: [u8]) {

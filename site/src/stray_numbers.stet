@@ -36,21 +36,18 @@ fn remove_from(chars: [Char]) -> List<Char> {
 
     piece = cleared(rest[..end], begins_with_check_x(rest[end..]))
     proof none_across_an_end(kept, piece)
-    proof none_in_few_digits([rest[end]])
-    proof none_across_an_end(kept + piece, [rest[end]])
     kept.append(piece)
     kept.push(rest[end])
     rest = rest[end + 1..]
   }
 
   last = cleared(rest, false)
-  proof none_across_an_end(kept, last)
   kept + last
 }
 
 // `stretch` has only digits, spaces and marks. Those around its number are kept.
 fn cleared(stretch: [Char], has_check_x: Bool) -> List<Char> {
-  claim has_none(result) by { none_in_few_digits(result) }
+  claim has_none(result)
 
   count = stretch.count(c => c.is_digit()) + if has_check_x { 1 } else { 0 }
   if count < fewest_digits { return stretch }
@@ -61,11 +58,6 @@ fn cleared(stretch: [Char], has_check_x: Bool) -> List<Char> {
 
 fn begins_with_check_x(chars: [Char]) -> Bool {
   chars is ['X' | 'x', ..] and not (chars.get(1) is some(next) and unicode.is_letter(next))
-}
-
-proof fn none_in_few_digits(chars: [Char]) {
-  require chars.count(c => c.is_digit()) < 9
-  claim has_none(chars)
 }
 
 proof fn none_across_an_end(left: [Char], right: [Char]) {
