@@ -27,6 +27,9 @@ pub fn as_csv(rows: [Row]) -> Text {
 fn cells(row: Row) -> List<Text> {
   claim result.size == 4 and result[0] == isbn.printed(row.book)
   claim every at in 1..result.size { stray_numbers.has_none(result[at].char_list()) }
+  claim if stray_numbers.has_few_digits(row.title.char_list()) {
+    result[1].char_list() == row.title.char_list()
+  }
 
   [
     isbn.printed(row.book),

@@ -9,6 +9,7 @@ const notice: List<Char> = "[number left out]".char_list()
 
 pub fn remove(text: Str) -> Text {
   claim has_none(result.char_list())
+  claim if has_few_digits(text.char_list()) { result.char_list() == text.char_list() }
 
   Text.from_chars(remove_from(text.char_list()))
 }
@@ -22,6 +23,8 @@ pub spec fn has_none(chars: [Char]) -> Bool {
   }
 }
 
+pub spec fn has_few_digits(chars: [Char]) -> Bool { chars.count(c => c.is_digit()) < 8 }
+
 // The dot is the one that a label puts between two cells.
 fn ends_number(c: Char) -> Bool {
   c is '·' | '(' | ')' | '[' | ']' | ':' | ';' or (not c.is_digit() and unicode.is_letter(c))
@@ -29,10 +32,12 @@ fn ends_number(c: Char) -> Bool {
 
 fn remove_from(chars: [Char]) -> List<Char> {
   claim has_none(result)
+  claim if has_few_digits(chars) { result == chars }
 
   var kept = List<Char>(), rest = chars
   while rest.find_where(ends_number) is some(end) {
     invariant has_none(kept) and (kept.is_empty() or ends_number(kept[kept.size - 1]))
+    invariant if has_few_digits(chars) { kept + rest == chars and has_few_digits(rest) }
 
     piece = cleared(rest[..end], begins_with_check_x(rest[end..]))
     proof none_across_an_end(kept, piece)
@@ -48,6 +53,7 @@ fn remove_from(chars: [Char]) -> List<Char> {
 // `stretch` has only digits, spaces and marks. Those around its number are kept.
 fn cleared(stretch: [Char], has_check_x: Bool) -> List<Char> {
   claim has_none(result)
+  claim if has_few_digits(stretch) { result == stretch }
 
   count = stretch.count(c => c.is_digit()) + if has_check_x { 1 } else { 0 }
   if count < fewest_digits { return stretch }
