@@ -97,6 +97,17 @@ test "scientific notation keeps only the digits that it shows" {
   expect digits_in("1.4144E+08") == ["14144????"]
 }
 
+test "at every precision, the digits that aren't shown are counted as lost" {
+  // The first ten digits of the first number would pass for an old one.
+  digits = each("9780451528018", "1400033411", "141439580")
+  point = each(".", ",")
+  for shown in 2..digits.size {
+    line = "Emma\t{digits[..1]}{point}{digits[1..shown]}E+{(digits.size - 1).zero_pad(2)}"
+    expect numbers_in(line).map(found => found.number)
+      == [:rounded(number.Rounded { kept: digits[..shown], lost: digits.size - shown })]
+  }
+}
+
 test "zeros that a spreadsheet put back count as lost digits" {
   line = each(
     "9780330000000",
