@@ -27,6 +27,11 @@ pub spec fn has_few_digits(chars: [Char]) -> Bool { chars.count(c => c.is_digit(
 
 // The dot is the one that a label puts between two cells.
 fn ends_number(c: Char) -> Bool {
+  // `has_none` relies on this, so a space, a hyphen or a point must never count.
+  claim if result {
+    unicode.is_letter(c) or ['·', '(', ')', '[', ']', ':', ';'].has(c)
+  }
+
   c is '·' | '(' | ')' | '[' | ']' | ':' | ';' or (not c.is_digit() and unicode.is_letter(c))
 }
 
