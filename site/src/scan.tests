@@ -49,6 +49,11 @@ test "a number takes no digits from the CSV cells beside it" {
   expect numbers_in("Emma,141439580,0,FIC").map(found => (found.start, found.end)) == [(5, 14)]
 }
 
+test "a number with points is read whole, however many digits the next CSV cells have" {
+  expect digits_in(each("Emma,9.780.141.439.587,940.531", "Emma,9.780.141.439.587,480,123"))
+    == ["9780141439587"]
+}
+
 test "a number keeps its commas where they don't divide cells" {
   place = each("Emma\t#\t5", "Emma\tISBN #", `Emma,"#",5`, "Emma;#;5", "| Emma | # |", "Emma, #, 5")
   expect digits_in(place.replace("#", "1,4144E+08")) == ["14144????"]
