@@ -78,6 +78,16 @@ test "a row has just the numbers that its cells have on their own" {
   }
 }
 
+const long_cells: List<Text> = [
+  "9.780.141.439.587", "141.439.580", "123.456.789.012.345.678", "480",
+]
+
+test "a row of any length has just the numbers that its cells have" (picks: List<u8>) {
+  choices = long_cells + cells
+  row = ["Emma"] + picks.map(pick => choices[Int(pick) % choices.size])
+  expect digits_in(row.join(each(",", "\t", ";", "|"))) == row.flat_map(cell => digits_in(cell))
+}
+
 test "dates, prices and titles aren't book numbers" {
   expect digits_in(
     each(
