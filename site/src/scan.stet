@@ -10,6 +10,7 @@ const most_digits = 18
 const phone_number_groups: List<Size> = [3, 3, 4]
 
 const digit = ascii_set("0123456789")
+const digit_or_point = ascii_set("0123456789.")
 const letter_or_digit = ascii_set_where(c => c is 'a'..='z' | 'A'..='Z' | '0'..='9')
 
 // Word processors and web pages bring their own hyphens and spaces.
@@ -68,7 +69,12 @@ fn read_in_cell(line: Str, start: Size) -> Found? {
     found.start == start and found.is_written_in(line) and found.keeps_to_its_csv_cell(line)
   }
 
-  found = try read_between(line, start, line.size)
+  found = read_between(line, start, line.size) else {
+    // With the cells after it taken for more thousands, "9.780.141.439.518" may be too long.
+    end = line.bytes.skip(start, digit_or_point)
+    return if line.bytes.get(end) == ',' { read_between(line, start, end) } else { none }
+  }
+
   comma = line.bytes[start..found.end].find(',') else return found
   if owns_its_commas(found, line) { found } else { read_between(line, start, start + comma) }
 }
