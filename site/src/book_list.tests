@@ -62,3 +62,15 @@ test "a list that takes two pages is exported whole" {
   tab.click(css("nav button", text: "2"))
   expect tab.texts(css(".origin")) == ["line 26", "line 27", "line 28", "line 29", "line 30"]
 }
+
+test "a long shelf mark is shown whole, and its holding isn't called damaged" {
+  tab = open_with("Night,Elie Wiesel,9780374500016", "Night,940.5318092 WIE,9780374500016")
+  open_shelf(tab, "borrow")
+  expect tab.texts(css(".at-library")) == ["940.5318092 WIE"]
+  expect tab.texts(css(".caution")) == []
+}
+
+test "a shelf mark on the reading list needs no other look" {
+  tab = open_with("Night,940.5318092 WIE,9780374500016", "")
+  expect counts(tab) == "0 0 1"
+}

@@ -96,3 +96,19 @@ test "a card says so when more holdings fit than it shows" {
   tab.click(css(".entry summary", text: "11 other possibilities"))
   expect tab.is_visible("In all, 15 holdings fit these digits, which is too many to show.")
 }
+
+test "a line with a shelf mark and no ISBN has no number, and nothing to approve" {
+  tab = open_with("Night,940.5318092 WIE", "")
+  expect tab.texts(css(".entry header .badge")) == ["No number"]
+  expect tab.count(css(".offer")) == 0 and not tab.screen().contains("Approve")
+
+  // It takes two numbers without their zeros to bring up the button that approves them all.
+  tab.type("Reading list text", "Night,940.5318092 WIE\nDawn,940.5318092 WIE")
+  expect counts(tab) == "2 0 0" and not tab.screen().contains("Approve")
+}
+
+test "a number with points that isn't a shelf mark gets its zero back" {
+  tab = open_with("Emma\t141.439.580\nEmma\t141439580.00", "")
+  expect tab.texts(css(".entry header .badge")) == ["Too short", "Too short"]
+  expect tab.count("Approve 978-0141439587 for Emma") == 2
+}

@@ -53,3 +53,10 @@ test "just the damaged numbers are highlighted, in both boxes" {
   tab = open_with("Emma\t0141439580\nBrontë\t9.78014E+12", "0316556343, 141439580")
   expect tab.texts(css(".box [class*=mark]")) == ["9.78014E+12", "141439580"]
 }
+
+test "zeros go back on a holding's number, and not on its shelf mark" {
+  tab = open_with("Night,Elie Wiesel,9780374500016", "Night,940.5318092 WIE,374500010")
+  tab.click("Put leading zeros back on 1 number")
+  expect tab.value("Library holdings text") == "Night,940.5318092 WIE,0374500010"
+  expect counts(tab) == "0 1 0"
+}

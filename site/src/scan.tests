@@ -105,6 +105,20 @@ test "dates, prices and titles aren't book numbers" {
   ) == []
 }
 
+test "what only looks like a shelf mark is still a number" {
+  (cell, expected) = each(
+    ("141.439.580", Number.lost_zeros("141439580", "9780141439587")),
+    ("141439580.00", Number.lost_zeros("141439580", "9780141439587")),
+    ("141,439,580.00", Number.lost_zeros("141439580", "9780141439587")),
+    ("141.440E+06", Number.rounded(number.Rounded { kept: "141440", lost: 3 })),
+    ("9.780.141.439.587", Number.intact("9780141439587", "9780141439587")),
+    ("9,780,141,439,587.00", Number.intact("9780141439587", "9780141439587")),
+    ("9 780 141 439 587.0", Number.intact("9780141439587", "9780141439587")),
+    ("100.0141439580", Number.intact("0141439580", "9780141439587")),
+  )
+  expect numbers_in("Emma\t{cell}").map(found => found.number) == [expected]
+}
+
 test "scientific notation keeps only the digits that it shows" {
   expect digits_in(each("9.78014E+12", "9,78014E+12", "9.78014e12", "9.78014E+012"))
     == ["978014???????"]
