@@ -5,6 +5,7 @@ import ./isbn
 import ./label { Label }
 import ./number { Number }
 import ./scan { Found }
+import ./shelf_mark
 import ./spelling { spells }
 
 // The reader's decisions are filed under `id`, so it stays the same when other lines come and go.
@@ -40,8 +41,11 @@ pub spec fn are_read_from(entries: [Entry], lines: [Str]) -> Bool {
     }
 }
 
+// Cards, warnings and buttons are all about entries, so none of them is about a shelf mark.
 pub spec fn Entry.is_written_in(self, line: [u8]) -> Bool {
-  appears_at(line, @written, @start) and spells(@written, @number)
+  appears_at(line, @written, @start)
+    and spells(@written, @number)
+    and shelf_mark.are_outside(line, @start, @start + @written.size)
 }
 
 spec fn has_the_intact(entries: [Entry], numbers: [Found]) -> Bool {

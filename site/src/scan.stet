@@ -1,7 +1,8 @@
 // Finds whatever might be a book number in a line of text.
 import ./isbn
 import ./number { Number }
-import ./spelling { always_ends_cell, digits_of, spells }
+import ./shelf_mark
+import ./spelling { always_ends_cell, digits_of, hyphens, spaces, spells }
 
 // An old ISBN begins with three zeros at most, and a barcode scanner adds five digits to a new one.
 const fewest_digits = 7
@@ -13,9 +14,6 @@ const digit = ascii_set("0123456789")
 const digit_or_point = ascii_set("0123456789.")
 const letter_or_digit = ascii_set_where(c => c is 'a'..='z' | 'A'..='Z' | '0'..='9')
 
-// Word processors and web pages bring their own hyphens and spaces.
-const hyphens: List<Text> = ["-", "\u{2010}", "\u{2011}", "\u{2012}", "\u{2013}", "\u{2212}"]
-const spaces: List<Text> = [" ", "\u{a0}", "\u{2009}", "\u{202f}"]
 const points: List<Text> = [".", ","]
 
 // What a cell may have on either side, on a line that tabs don't divide.
@@ -29,6 +27,7 @@ pub fn numbers_in(line: Str) -> List<Found> {
     found.is_written_in(line) and found.keeps_to_its_csv_cell(line)
   }
 
+  claim every found in result { shelf_mark.are_outside(line, found.start, found.end) }
   claim every at in 1..result.size { result[at - 1].end <= result[at].start }
 
   var found = List<Found>(), start: Size = 0

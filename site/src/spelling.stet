@@ -1,6 +1,10 @@
 // What it means for a piece of text to spell a number. The scanner is proved against this.
 import ./number { Number }
 
+// Word processors and web pages bring their own hyphens and spaces.
+pub const hyphens: List<Text> = ["-", "\u{2010}", "\u{2011}", "\u{2012}", "\u{2013}", "\u{2212}"]
+pub const spaces: List<Text> = [" ", "\u{a0}", "\u{2009}", "\u{202f}"]
+
 // The number's digits are the text's own, from its first, and no cell ends among them. The text may
 // go on to an exponent, an empty fraction or the zeros that a spreadsheet filled in.
 pub spec fn spells(written: [u8], number: Number) -> Bool {

@@ -1,0 +1,44 @@
+// What a shelf mark is, such as the 940.5318092 of "940.5318092 WIE".
+import ./spelling { hyphens }
+
+const digit = ascii_set("0123456789")
+
+const joiners: List<Text> = ["."] + hyphens
+const exponents: List<Text> = ["E", "e", "E+", "e+", "E-", "e-"]
+
+// Returns where the shelf mark that begins at `start` ends, if there is one.
+pub fn end_of(text: [u8], start: Size) -> Size? {
+  // It's three digits, a point, and one to nine digits.
+  claim if result is some(end) {
+    start + 5 <= end <= min(start + 13, text.size) and every at in start..end {
+      if at == start + 3 { text[at] == '.' } else { text[at].is_digit() }
+    }
+  }
+
+  point = start + 3
+  if text.get(point) != '.' or text.skip(start, digit) != point { return none }
+  end = text.skip(point + 1, digit)
+  if not (1 <= end - (point + 1) <= 9) { return none }
+  if follows_digits(text[..start]) or goes_on(text[end..]) { none } else { end }
+}
+
+fn follows_digits(before: [u8]) -> Bool {
+  before.last()?.is_digit() == true
+    or joiners.any(joiner => before.strip_suffix(joiner)?.last()?.is_digit() == true)
+}
+
+fn goes_on(after: [u8]) -> Bool {
+  (joiners + exponents).any(link => after.strip_prefix(link)?.first()?.is_digit() == true)
+}
+
+// Whether the line's shelf marks are all outside the number that's written from `start` to `end`.
+pub spec fn are_outside(line: [u8], start: Int, end: Int) -> Bool {
+  every at in 0..line.size {
+    if end_of(line, at) is some(mark_end) {
+      mark_end <= start or end <= at or (start < at and may_end_a_number(line[at..mark_end]))
+    }
+  }
+}
+
+// A spreadsheet that shows cents writes 9,780,141,439,518.00, and that number keeps its last group.
+pub fn may_end_a_number(mark: [u8]) -> Bool { mark.ends_with(".0") or mark.ends_with(".00") }

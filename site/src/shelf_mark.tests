@@ -1,0 +1,87 @@
+import ./entries
+import ./number { Number }
+import ./scan
+import ./zeros
+
+fn marks_in(text: Str) -> List<Text> {
+  List.filled_by(text.size, at => at).filter_map(at => Text(text[at..try end_of(text, at)]))
+}
+
+test "a shelf mark is three digits, a point and one to nine digits, whatever words are around it" {
+  mark = each("940.5", "000.0", "305.800973", "940.531809212")
+  place =
+    each("#", "J#", "FIC.#.", "-#-", "# WIE", "#E", "#E+", "# E45", "#-WIE", "5,#,5", "5 # 1995")
+  expect marks_in(place.replace("#", mark)) == [mark]
+}
+
+test "other digits aren't one, and nor are those that go on or are joined to more" {
+  text = each(
+    "940",
+    "940.",
+    "94.53",
+    "1940.53",
+    "940,53",
+    "940..53",
+    "940.5318092123",
+    "141.440E+06",
+    "141.440e6",
+    "141.440E-06",
+    "9.780.141",
+    "780.141.4",
+    "1-940.53",
+    "940.53-1",
+    "1\u{2013}940.53",
+    "940.53\u{2011}1",
+  )
+  expect marks_in(text) == []
+}
+
+type Class = Int where 0 <= it <= 999
+type Decimals = Int where 0 <= it <= 999_999_999
+type Places = Int where 1 <= it <= 9
+type Picks = List<u8> where it.size <= 4
+
+table Ending  | text: Str {
+  bare        | ""
+  author      | " WIE"
+  year        | " 1995"
+  author_year | " WIE 2006"
+}
+
+data Mark { class: Class, decimals: Decimals, places: Places, ending: Ending }
+
+fn Mark.written(self) -> Text {
+  "{@class.zero_pad(3)}.{@decimals.zero_pad(9)[9 - @places..]}{@ending.text}"
+}
+
+const titles: List<Text> = ["Night", "1984", "Catch-22", "Volume 5", "Girl, Woman, Other"]
+const dividers: List<Text> = [",", "\t", ";", " | ", ", ", " - "]
+
+const cells: List<Text> = [
+  "9780374500016", "374500010", "0 14 143951 3", "978-0-14-143951-8", "9.780.141.439.587",
+  "141.439.580", "141439580.00", `"9,780,141,439,518"`, "9.78014E+12", "1E+13", "978 0141439",
+  "31234000567891", "Elie Wiesel", "5", "480", "",
+]
+
+fn numbers_on(line: Str) -> List<Number> { entries.read(line).map(entry => entry.number) }
+
+test "a shelf mark after the title changes no number, and no button changes it" (
+  mark: Mark,
+  title: u8,
+  before: Picks,
+  after: Picks,
+) {
+  left = [titles[Int(title) % titles.size]] + before.map(pick => cells[Int(pick) % cells.size])
+  right = after.map(pick => cells[Int(pick) % cells.size])
+  for divider in dividers {
+    line = (left + [mark.written()] + right).join(divider)
+    expect numbers_on(line) == numbers_on((left + right).join(divider))
+    expect zeros.restore(line)
+      == zeros.restore((left + ["#"] + right).join(divider)).replace("#", mark.written())
+  }
+}
+
+test "a number that begins before a shelf mark takes none of it" {
+  line = each("Girl, 20,940.531", "300,940.531", "978 0141439 518.3", "Emma\t1,400,033,411,940.5")
+  expect scan.numbers_in(line) == []
+}
