@@ -69,7 +69,8 @@ fn read_in_cell(line: Str, start: Size) -> Found? {
   }
 
   found = read_between(line, start, line.size) else {
-    // With the cells after it taken for more thousands, "9.780.141.439.518" may be too long.
+    // With the next cells taken for more thousands, "9.780.141.439.518" may have been too long, or
+    // have run into a shelf mark.
     end = line.bytes.skip(start, digit_or_point)
     return if line.bytes.get(end) == ',' { read_between(line, start, end) } else { none }
   }
@@ -83,8 +84,11 @@ fn read_between(line: Str, start: Size, limit: Size) -> Found? {
     found.start == start and found.end <= limit and found.is_written_in(line)
   }
 
+  claim if result is some(found) { shelf_mark.are_outside(line, start, found.end) }
+
   (number, rest) = try read_number(line[start..limit])
-  Found { start, end: limit - rest.size, number }
+  end = limit - rest.size
+  if shelf_mark.overlaps(line, start, end) { none } else { Found { start, end, number } }
 }
 
 fn owns_its_commas(found: Found, line: Str) -> Bool {

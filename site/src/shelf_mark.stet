@@ -31,6 +31,21 @@ fn goes_on(after: [u8]) -> Bool {
   (joiners + exponents).any(link => after.strip_prefix(link)?.first()?.is_digit() == true)
 }
 
+// Whether a number that's written from `start` to `end` would take any of a shelf mark.
+pub fn overlaps(line: [u8], start: Size, end: Size) -> Bool {
+  claim result == not are_outside(line, start, end)
+
+  // A mark that begins any earlier has ended by `start`.
+  for at in max(start - 12, 0)..end {
+    mark_end = end_of(line, at) else continue
+    if start < mark_end and not (start < at and may_end_a_number(line[at..mark_end])) {
+      return true
+    }
+  }
+
+  false
+}
+
 // Whether the line's shelf marks are all outside the number that's written from `start` to `end`.
 pub spec fn are_outside(line: [u8], start: Int, end: Int) -> Bool {
   every at in 0..line.size {
