@@ -63,14 +63,54 @@ test "a list that takes two pages is exported whole" {
   expect tab.texts(css(".origin")) == ["line 26", "line 27", "line 28", "line 29", "line 30"]
 }
 
-test "a long shelf mark is shown whole, and its holding isn't called damaged" {
+test "a long shelf mark is shown and copied whole, and its holding isn't called damaged" {
   tab = open_with("Night,Elie Wiesel,9780374500016", "Night,940.5318092 WIE,9780374500016")
   open_shelf(tab, "borrow")
   expect tab.texts(css(".at-library")) == ["940.5318092 WIE"]
   expect tab.texts(css(".caution")) == []
+  tab.click("Copy list")
+  expect tab.copied() == "978-0374500016 — Night — Elie Wiesel — 940.5318092 WIE"
 }
 
-test "a shelf mark on the reading list needs no other look" {
+test "a shelf mark on the reading list needs no other look, and is copied whole" {
   tab = open_with("Night,940.5318092 WIE,9780374500016", "")
   expect counts(tab) == "0 0 1"
+  open_shelf(tab, "request")
+  tab.click("Copy list")
+  expect tab.copied() == "978-0374500016 — Night — 940.5318092 WIE"
+}
+
+test "shelf marks reach the table and both exports, however the holdings' cells are divided" {
+  holdings = """
+    Between the World and Me,305.800973 COA,9780812993547
+    Henrietta Lacks,616.02774092,9781400052189
+    Mrs Dalloway,823.912 1995,9780156628709
+    """
+  tab = open_with(
+    "9780812993547\n9781400052189\n9780156628709",
+    holdings.replace(",", each(",", "\t", ";")),
+  )
+  open_shelf(tab, "borrow")
+  expect counts(tab) == "0 3 0"
+  expect tab.texts(css(".at-library")) == ["305.800973 COA", "616.02774092", "823.912 1995"]
+  tab.click("Copy list")
+  expect tab.copied() == """
+    978-0812993547 — Between the World and Me — 305.800973 COA
+    978-1400052189 — Henrietta Lacks — 616.02774092
+    978-0156628709 — Mrs Dalloway — 823.912 1995
+    """
+  tab.click("Download CSV")
+  expect tab.downloads()[0].text().lines()[1..] == [
+    "978-0812993547,Between the World and Me,,305.800973 COA",
+    "978-1400052189,Henrietta Lacks,,616.02774092",
+    "978-0156628709,Mrs Dalloway,,823.912 1995",
+  ]
+}
+
+test "a long number that isn't just a shelf mark is still left out of the copied list" {
+  tab = open_with("Emma\t9780141439587\t978.0.14.143958.8\t0 14 14395 0\t978.014 143958 8", "")
+  open_shelf(tab, "request")
+  tab.click("Copy list")
+  expect tab.copied()
+    == "978-0141439587 — Emma — [number left out] · [number left out] · [number left out]"
 }

@@ -24,6 +24,12 @@ test "a title keeps its own commas and numbers" {
   expect label_of("{title},#").title == title
 }
 
+test "a shelf mark that begins with 000 is a cell, and not the thousands of a title" {
+  label = label_of("Catch-22,000.5 HEL,#")
+  expect (label.title, label.details) == ("Catch-22", "000.5 HEL")
+  expect label_of("The $1,000.00 Bill,#").title == "The $1,000.00 Bill"
+}
+
 expect label_of(each("#", "1. #", "ISBN #, #")).title == ""
 
 test "titles agree despite case, accents, subtitles and where the author is" {
