@@ -31,6 +31,10 @@ fn cells(row: Row) -> List<Text> {
     result[1].char_list() == row.title.char_list()
   }
 
+  claim every at, text in [row.title, row.details, row.at_library] {
+    if stray_numbers.is_harmless(text.char_list()) { result[at + 1].char_list() == text.char_list() }
+  }
+
   [
     isbn.printed(row.book),
     stray_numbers.remove(row.title),

@@ -1,5 +1,5 @@
 // What a shelf mark is, such as the 940.5318092 of "940.5318092 WIE".
-import ./spelling { hyphens }
+import ./spelling { hyphens, spaces }
 
 const digit = ascii_set("0123456789")
 
@@ -27,9 +27,19 @@ fn follows_digits(before: [u8]) -> Bool {
     or joiners.any(joiner => before.strip_suffix(joiner)?.last()?.is_digit() == true)
 }
 
-fn goes_on(after: [u8]) -> Bool {
+// Whether the digits before this text go on into an exponent, or are joined to more.
+pub fn goes_on(after: [u8]) -> Bool {
   (joiners + exponents).any(link => after.strip_prefix(link)?.first()?.is_digit() == true)
 }
+
+// Whether the text is one shelf mark, with nothing else but perhaps a space and a year.
+pub fn is_whole(text: [u8]) -> Bool {
+  end = end_of(text, 0) else return false
+  end == text.size
+    or spaces.any(space => text[end..].strip_prefix(space) is some(year) and is_year(year))
+}
+
+fn is_year(text: [u8]) -> Bool { text.size == 4 and text.all(byte => byte.is_digit()) }
 
 // Whether a number that's written from `start` to `end` would take any of a shelf mark.
 pub fn overlaps(line: [u8], start: Size, end: Size) -> Bool {

@@ -1,4 +1,8 @@
+import ./catalog { Catalog }
 import ./entries
+import ./exports
+import ./listing
+import ./lists
 import ./number { Number }
 import ./scan
 import ./zeros
@@ -88,4 +92,16 @@ test "a number that begins before a shelf mark takes none of it" {
   line = each("Girl, 20,940.531", "300,940.531", "Emma\t1,400,033,411,940.5")
   expect scan.numbers_in(line) == []
   expect scan.numbers_in("978 0141439 518.3") == scan.numbers_in("978 0141439")
+}
+
+test "a shelf mark in either list reaches the borrowing list and both exports" (mark: Mark) {
+  written = mark.written()
+  divider = each(",", "\t", ";", " | ")
+  line = each(["Night", written, "9780374500016"], ["Night", "0374500010", written]).join(divider)
+  catalog = Catalog(line)
+  rows = listing.rows(lists.sort(entries.read(line), Map(), catalog).borrow, Map(), catalog)
+  expect catalog.damaged == []
+  expect rows.map(row => (row.title, row.details, row.at_library)) == [("Night", written, written)]
+  expect exports.as_text(rows) == "978-0374500016 — Night — {written} — {written}"
+  expect exports.as_csv(rows).lines()[1..] == ["978-0374500016,Night,{written},{written}"]
 }

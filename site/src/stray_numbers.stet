@@ -1,6 +1,8 @@
 // Takes what may be a book number out of a title or a note. `scan` only finds the shapes that it
 // knows, so a badly damaged number is left among the words, where nothing has checked it.
 import unicode
+import ./shelf_mark
+import ./spelling { spaces }
 
 // This is an old ISBN that has lost a digit. A date, or a span of years, has one fewer.
 const fewest_digits = 9
@@ -10,6 +12,7 @@ const notice: List<Char> = "[number left out]".char_list()
 pub fn remove(text: Str) -> Text {
   claim has_none(result.char_list())
   claim if has_few_digits(text.char_list()) { result.char_list() == text.char_list() }
+  claim if is_harmless(text.char_list()) { result.char_list() == text.char_list() }
 
   Text.from_chars(remove_from(text.char_list()))
 }
@@ -24,6 +27,40 @@ pub spec fn has_none(chars: [Char]) -> Bool {
 }
 
 pub spec fn has_few_digits(chars: [Char]) -> Bool { chars.count(c => c.is_digit()) < 8 }
+
+// Each row of digits has under eight of them, or is a shelf mark that runs on into nothing.
+pub spec fn is_harmless(chars: [Char]) -> Bool {
+  every from in 0..=chars.size {
+    every to in from..=chars.size {
+      if is_stretch(chars, from, to) {
+        has_few_digits(chars[from..to])
+          or (is_shelf_mark(chars[from..to]) and not runs_on(chars[from..to], chars[to..]))
+      }
+    }
+  }
+}
+
+// Whether this is all that lies between one end of a number and the next.
+spec fn is_stretch(chars: [Char], from: Int, to: Int) -> Bool {
+  (from == 0 or ends_number(chars[from - 1]))
+    and (to == chars.size or ends_number(chars[to]))
+    and not chars[from..to].any(ends_number)
+}
+
+// Whether a stretch's digits, from the first to the last, are just a shelf mark and any year.
+fn is_shelf_mark(stretch: [Char]) -> Bool {
+  first = stretch.find_where(c => c.is_digit()) else return false
+  last = stretch.find_last_where(c => c.is_digit()) else panic("it has digits")
+  shelf_mark.is_whole(Text.from_chars(stretch[first..=last]))
+}
+
+// A letter ends a stretch, but may be an exponent's E or a check digit. After a space it's taken
+// for the start of an author's name, as in "320.54092 X".
+fn runs_on(stretch: [Char], after: [Char]) -> Bool {
+  last = stretch.last() else return false
+  if begins_with_check_x(after) { return not spaces.has("{last}") }
+  last.is_digit() and shelf_mark.goes_on(Text.from_chars(after[..min(3, after.size)]))
+}
 
 // The dot is the one that a label puts between two cells.
 fn ends_number(c: Char) -> Bool {

@@ -32,3 +32,34 @@ test "the numbers in titles, dates and shelf marks stay" {
   )
   expect remove(text) == text
 }
+
+test "a long shelf mark stays, with its year and whatever words are around it" {
+  mark = each("305.800973", "940.531809212", "823.912 1995", "940.5318092\u{a0}2006")
+  place =
+    each("#", "J#", "REF # WIE 2006", "(#).", "1815 · # · 480", "# X", "# E45", "#.E45", "#Xen")
+  expect remove(place.replace("#", mark)) == place.replace("#", mark)
+}
+
+test "a phone number goes, and so does a shelf mark that runs on into other digits" {
+  number = each(
+    "555-123-4567",
+    "555.123.4567",
+    "555.123 4567 8",
+    "940.5318092123",
+    "1940.5318092",
+    "940,5318092",
+    "2 940.5318092",
+    "940.5318092 2",
+    "940.5318092-2",
+    "823.912 19955",
+    "823.9124 199",
+    "823.912-1995",
+    "823.912, 1995",
+    "823.912 1995 2",
+    "823.912 823.914",
+  )
+  expect remove("{number} WIE") == "[number left out] WIE"
+
+  ending = each("E+99", "e5", "X", "-X")
+  expect remove("305.800973{ending}") == "[number left out]{ending}"
+}
