@@ -1,5 +1,6 @@
 // Reads a book's title from the words around its number, and compares titles.
 import unicode
+import ./shelf_mark
 
 const dividers: List<Text> = ["|", ";", " / ", " - ", " – ", " — "]
 const small_words: List<Text> = ["a", "an", "and", "by", "of", "the"]
@@ -60,7 +61,7 @@ fn split_prose(text: Str) -> List<Text> {
   var marked = ""
   for index, piece in text.split_text(",") {
     if index > 0 {
-      marked += if piece.starts_with(" ") or piece.starts_with("000") { "," } else { "\t" }
+      marked += if piece.starts_with(" ") or is_thousands(marked, piece) { "," } else { "\t" }
     }
 
     marked += piece
@@ -68,6 +69,13 @@ fn split_prose(text: Str) -> List<Text> {
 
   for divider in dividers { marked = marked.replace(divider, "\t") }
   split_at_tabs(marked)
+}
+
+// "000.5" is a shelf mark, but the "000.00" of "$1,000.00" is the end of a price.
+fn is_thousands(before: Str, piece: Str) -> Bool {
+  if not piece.starts_with("000") { return false }
+  end = shelf_mark.end_of(piece, 0) else return true
+  before.bytes.last()?.is_digit() == true and shelf_mark.may_end_a_number(piece[..end])
 }
 
 // Takes off the quotes, the brackets and the word "ISBN" that stood next to a number.
