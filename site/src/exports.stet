@@ -32,7 +32,9 @@ fn cells(row: Row) -> List<Text> {
   }
 
   claim every at, text in [row.title, row.details, row.at_library] {
-    if stray_numbers.is_harmless(text.char_list()) { result[at + 1].char_list() == text.char_list() }
+    if stray_numbers.is_harmless(text.char_list()) {
+      result[at + 1].char_list() == text.char_list()
+    }
   }
 
   [

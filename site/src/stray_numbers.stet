@@ -17,11 +17,14 @@ pub fn remove(text: Str) -> Text {
   Text.from_chars(remove_from(text.char_list()))
 }
 
-// Nowhere are there nine digits with nothing between them that ends a number.
+// Nowhere are there nine digits with nothing between them that ends a number, unless all the digits
+// in that row are a shelf mark's and its year's.
 pub spec fn has_none(chars: [Char]) -> Bool {
   every from in 0..=chars.size {
     every to in from..=chars.size {
-      chars[from..to].any(ends_number) or chars[from..to].count(c => c.is_digit()) < 9
+      if is_stretch(chars, from, to) {
+        chars[from..to].count(c => c.is_digit()) < 9 or is_shelf_mark(chars[from..to])
+      }
     }
   }
 }
@@ -74,31 +77,36 @@ fn ends_number(c: Char) -> Bool {
 
 fn remove_from(chars: [Char]) -> List<Char> {
   claim has_none(result)
-  claim if has_few_digits(chars) { result == chars }
+  claim if has_few_digits(chars) or is_harmless(chars) { result == chars }
 
   var kept = List<Char>(), rest = chars
   while rest.find_where(ends_number) is some(end) {
     invariant has_none(kept) and (kept.is_empty() or ends_number(kept[kept.size - 1]))
     invariant if has_few_digits(chars) { kept + rest == chars and has_few_digits(rest) }
+    invariant if is_harmless(chars) { kept + rest == chars }
 
-    piece = cleared(rest[..end], begins_with_check_x(rest[end..]))
+    piece = cleared(rest[..end], rest[end..])
     proof none_across_an_end(kept, piece)
     kept.append(piece)
     kept.push(rest[end])
     rest = rest[end + 1..]
   }
 
-  last = cleared(rest, false)
+  last = cleared(rest, [])
   kept + last
 }
 
 // `stretch` has only digits, spaces and marks. Those around its number are kept.
-fn cleared(stretch: [Char], has_check_x: Bool) -> List<Char> {
+fn cleared(stretch: [Char], after: [Char]) -> List<Char> {
+  proved require not stretch.any(ends_number)
+
   claim has_none(result)
   claim if has_few_digits(stretch) { result == stretch }
+  claim if is_shelf_mark(stretch) and not runs_on(stretch, after) { result == stretch }
 
-  count = stretch.count(c => c.is_digit()) + if has_check_x { 1 } else { 0 }
+  count = stretch.count(c => c.is_digit()) + if begins_with_check_x(after) { 1 } else { 0 }
   if count < fewest_digits { return stretch }
+  if is_shelf_mark(stretch) and not runs_on(stretch, after) { return stretch }
   first = stretch.find_where(c => c.is_digit()) else panic("it has digits")
   last = stretch.find_last_where(c => c.is_digit()) else panic("it has digits")
   stretch[..first] + notice + stretch[last + 1..]
@@ -115,4 +123,20 @@ proof fn none_across_an_end(left: [Char], right: [Char]) {
     or ends_number(left[left.size - 1])
     or ends_number(right[0])
   claim has_none(left + right)
+
+  // No stretch reaches across the join, so each is one of the left's or the right's.
+  spec both = left + right
+  prove every from in 0..=both.size {
+    every to in from..=both.size {
+      if is_stretch(both, from, to) {
+        if to <= left.size {
+          is_stretch(left, from, to) and both[from..to] == left[from..to]
+        } else {
+          from >= left.size
+            and is_stretch(right, from - left.size, to - left.size)
+            and both[from..to] == right[from - left.size..to - left.size]
+        }
+      }
+    }
+  }
 }
