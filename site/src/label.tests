@@ -30,6 +30,11 @@ test "a shelf mark that begins with 000 is a cell, and not the thousands of a ti
   expect label_of("The $1,000.00 Bill,#").title == "The $1,000.00 Bill"
 }
 
+test "a cell that begins with 000 isn't the thousands of the shelf mark before it" {
+  mark = each("940.5318092", "REF 823.912 1995")
+  expect label_of("Night,{mark},000123,#").details == "{mark} · 000123"
+}
+
 expect label_of(each("#", "1. #", "ISBN #, #")).title == ""
 
 test "titles agree despite case, accents, subtitles and where the author is" {
