@@ -105,3 +105,21 @@ test "a shelf mark in either list reaches the borrowing list and both exports" (
   expect exports.as_text(rows) == "978-0374500016 — Night — {written} — {written}"
   expect exports.as_csv(rows).lines()[1..] == ["978-0374500016,Night,{written},{written}"]
 }
+
+test "a shelf mark is exported whole, whatever cells are on either side of it" (mark: Mark) {
+  neighbors = ["Wiesel", "2", "480", "1995", "12.99", "000123", "000", "305.800973", "X"]
+  left = each("Wiesel", "Vol. 2", "305.800973")
+  divider = each(",", "\t", ";")
+
+  // After digits and a comma, this may be the end of a price.
+  if left == "Vol. 2" and divider == "," and mark.written().cut(' ').0 is "000.0" | "000.00" {
+    return
+  }
+
+  for right in neighbors {
+    catalog = Catalog(["Night", left, mark.written(), right, "0374500010"].join(divider))
+    books = lists.sort(entries.read("9780374500016"), Map(), catalog).borrow
+    expect exports.as_text(listing.rows(books, Map(), catalog))
+      == "978-0374500016 — Night — {left} · {mark.written()} · {right}"
+  }
+}
