@@ -2,6 +2,7 @@
 import unicode
 import ./shelf_mark
 
+const digit = ascii_set("0123456789")
 const dividers: List<Text> = ["|", ";", " / ", " - ", " – ", " — "]
 const small_words: List<Text> = ["a", "an", "and", "by", "of", "the"]
 
@@ -71,11 +72,15 @@ fn split_prose(text: Str) -> List<Text> {
   split_at_tabs(marked)
 }
 
-// "000.5" is a shelf mark, but the "000.00" of "$1,000.00" is the end of a price.
+// Thousands are just "000", after one to three digits. Neither side may be a shelf mark, though the
+// "000.00" of "$1,000.00" ends a price.
 fn is_thousands(before: Str, piece: Str) -> Bool {
-  if not piece.starts_with("000") { return false }
+  if not piece.starts_with("000") or piece.bytes.skip(0, digit) > 3 { return false }
+  group = before.trim_end_chars(digit).size
+  if not (1 <= before.size - group <= 3) { return false }
+  if group >= 4 and shelf_mark.end_of(before, group - 4) is not none { return false }
   end = shelf_mark.end_of(piece, 0) else return true
-  before.bytes.last()?.is_digit() == true and shelf_mark.may_end_a_number(piece[..end])
+  shelf_mark.may_end_a_number(piece[..end])
 }
 
 // Takes off the quotes, the brackets and the word "ISBN" that stood next to a number.

@@ -27,12 +27,15 @@ test "a title keeps its own commas and numbers" {
 test "a shelf mark that begins with 000 is a cell, and not the thousands of a title" {
   label = label_of("Catch-22,000.5 HEL,#")
   expect (label.title, label.details) == ("Catch-22", "000.5 HEL")
-  expect label_of("The $1,000.00 Bill,#").title == "The $1,000.00 Bill"
+
+  title = each("The $1,000.00 Bill", "The $1,000,000.00 Bill", "No.20,000")
+  expect label_of("{title},#").title == title
 }
 
 test "a cell that begins with 000 isn't the thousands of the shelf mark before it" {
-  mark = each("940.5318092", "REF 823.912 1995")
-  expect label_of("Night,{mark},000123,#").details == "{mark} · 000123"
+  mark = each("940.5318092", "REF 823.912 1995", "940.5 WIE 2006", "305.8")
+  cell = each("000123", "000")
+  expect label_of("Night,{mark},{cell},#").details == "{mark} · {cell}"
 }
 
 expect label_of(each("#", "1. #", "ISBN #, #")).title == ""
