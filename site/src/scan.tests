@@ -185,3 +185,8 @@ test "any mix of digits and marks is scanned without a panic" (picks: List<u8>) 
     end = found.end
   }
 }
+
+test "the ten decimals of a rounded number aren't an old ISBN" {
+  expect isbn.is_valid_ten("7801414373")
+  expect digits_in(each("Emma,9,7801414373E+12", "Emma\t9.7801414373 E+12")) == []
+}
