@@ -2,7 +2,7 @@
 import ./isbn
 import ./number { Number }
 import ./shelf_mark
-import ./spelling { always_ends_cell, digits_of, hyphens, spaces, spells }
+import ./spelling { always_ends_cell, begins_with_exponent, digits_of, hyphens, spaces, spells }
 
 // An old ISBN begins with three zeros at most, and a barcode scanner adds five digits to a new one.
 const fewest_digits = 7
@@ -28,6 +28,9 @@ pub fn numbers_in(line: Str) -> List<Found> {
   }
 
   claim every found in result { shelf_mark.are_outside(line, found.start, found.end) }
+
+  // Digits that an exponent follows are only the start of some number, so they never name a book.
+  claim every found in result { not begins_with_exponent(line.bytes[found.end..]) }
   claim every at in 1..result.size { result[at - 1].end <= result[at].start }
 
   var found = List<Found>(), start: Size = 0

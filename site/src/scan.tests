@@ -190,3 +190,16 @@ test "the ten decimals of a rounded number aren't an old ISBN" {
   expect isbn.is_valid_ten("7801414373")
   expect digits_in(each("Emma,9,7801414373E+12", "Emma\t9.7801414373 E+12")) == []
 }
+
+test "however its point and exponent are written, a rounded number names no book" (serial: u32) {
+  digits = "978{(Int(serial) % 1_000_000_000).zero_pad(9)}"
+  for shown in 2..=digits.size {
+    for exponent in ["E+12", "e12", "E-12", "E+120", " E+12", "\u{a0}e+12"] {
+      for start in ["Emma\t9.", "Emma\t9,", "Emma,9.", "Emma,9,"] {
+        for found in numbers_in("{start}{digits[1..shown]}{exponent}") {
+          expect found.number is :rounded(_)
+        }
+      }
+    }
+  }
+}

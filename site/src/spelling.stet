@@ -4,6 +4,17 @@ import ./number { Number }
 // Word processors and web pages bring their own hyphens and spaces.
 pub const hyphens: List<Text> = ["-", "\u{2010}", "\u{2011}", "\u{2012}", "\u{2013}", "\u{2212}"]
 pub const spaces: List<Text> = [" ", "\u{a0}", "\u{2009}", "\u{202f}"]
+const exponents: List<Text> = ["E", "e", "E+", "e+", "E-", "e-"]
+
+// After a space, an exponent needs its plus sign, since "E45" may be a shelf.
+pub fn begins_with_exponent(text: [u8]) -> Bool {
+  exponents.any(mark => has_digit_after(text, mark))
+    or spaces.any(space => has_digit_after(text, "{space}E+") or has_digit_after(text, "{space}e+"))
+}
+
+fn has_digit_after(text: [u8], mark: Str) -> Bool {
+  text.strip_prefix(mark)?.first()?.is_digit() == true
+}
 
 // The number's digits are the text's own, from its first, and no cell ends among them. The text may
 // go on to an exponent, an empty fraction or the zeros that a spreadsheet filled in.
