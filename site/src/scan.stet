@@ -88,10 +88,12 @@ fn read_between(line: Str, start: Size, limit: Size) -> Found? {
   }
 
   claim if result is some(found) { shelf_mark.are_outside(line, start, found.end) }
+  claim if result is some(found) { not begins_with_exponent(line.bytes[found.end..]) }
 
   (number, rest) = try read_number(line[start..limit])
   end = limit - rest.size
-  if shelf_mark.overlaps(line, start, end) { none } else { Found { start, end, number } }
+  if shelf_mark.overlaps(line, start, end) or begins_with_exponent(line[end..]) { return none }
+  Found { start, end, number }
 }
 
 fn owns_its_commas(found: Found, line: Str) -> Bool {

@@ -1,10 +1,9 @@
 // What a shelf mark is, such as the 940.5318092 of "940.5318092 WIE".
-import ./spelling { hyphens, spaces }
+import ./spelling { exponents, hyphens, spaces }
 
 const digit = ascii_set("0123456789")
 
 const joiners: List<Text> = ["."] + hyphens
-const exponents: List<Text> = ["E", "e", "E+", "e+", "E-", "e-"]
 
 // Returns where the shelf mark that begins at `start` ends, if there is one.
 pub fn end_of(text: [u8], start: Size) -> Size? {

@@ -4,7 +4,7 @@ import ./number { Number }
 // Word processors and web pages bring their own hyphens and spaces.
 pub const hyphens: List<Text> = ["-", "\u{2010}", "\u{2011}", "\u{2012}", "\u{2013}", "\u{2212}"]
 pub const spaces: List<Text> = [" ", "\u{a0}", "\u{2009}", "\u{202f}"]
-const exponents: List<Text> = ["E", "e", "E+", "e+", "E-", "e-"]
+pub const exponents: List<Text> = ["E", "e", "E+", "e+", "E-", "e-"]
 
 // After a space, an exponent needs its plus sign, since "E45" may be a shelf.
 pub fn begins_with_exponent(text: [u8]) -> Bool {
