@@ -112,3 +112,11 @@ test "a number with points that isn't a shelf mark gets its zero back" {
   expect tab.texts(css(".entry header .badge")) == ["Too short", "Too short"]
   expect tab.count("Approve 978-0141439587 for Emma") == 2
 }
+
+test "an approval doesn't pass to a line that reads the same when its own is deleted" {
+  tab = open_with("Classics\t9.78014E+12\nClassics\t9.78014E+12", penguins)
+  tab.click(css(".entry:first-child > .offer .approve"))
+  expect counts(tab) == "1 1 0"
+  tab.type("Reading list text", "Classics\t9.78014E+12")
+  expect counts(tab) == "1 0 0"
+}
