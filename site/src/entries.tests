@@ -34,3 +34,24 @@ test "entries that read the same have different ids" {
 test "a rounded number with no title has another id on another list" {
   expect read("9.78014E+12\n0451524934")[0].id != read("9.78014E+12\n0061120081")[0].id
 }
+
+type Picks = List<u8> where it.size <= 8
+
+// None of these says which book it is, so two that read the same may be different books.
+const vague_lines: List<Text> = [
+  "Poems\t9.78014E+12", "Poems\t9780140000000", "Poems", "Plays\t9.78014E+12", "9.78014E+12",
+]
+
+test "adding or deleting a line never gives one line another's decision" (picks: Picks) {
+  lines = picks.map(pick => vague_lines[Int(pick) % vague_lines.size])
+  longer = read(lines.join("\n"))
+  for gone in 0..lines.size {
+    for at, entry in read((lines[..gone] + lines[gone + 1..]).join("\n")) {
+      own = if at < gone { at } else { at + 1 }
+      for other, rival in longer { expect other == own or rival.id != entry.id }
+
+      // A titled line only loses its decision when a twin comes or goes.
+      if lines[own] != lines[gone] and entry.label.title != "" { expect entry.id == longer[own].id }
+    }
+  }
+}
