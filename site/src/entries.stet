@@ -27,6 +27,7 @@ pub fn read(text: Str) -> List<Entry> {
 
   var entries = read_lines(text.lines())
   tie_to_list(edit entries, text)
+  tie_to_twins(edit entries)
   number_repeats(edit entries)
   entries
 }
@@ -144,6 +145,25 @@ fn tie_to_list(edit entries: List<Entry>, text: Str) {
 
 fn is_anonymous(entry: Entry) -> Bool {
   entry.number is :rounded(_) and entry.label.title.is_empty()
+}
+
+// Lines that read the same are told apart only by their order, which shifts when one of them comes
+// or goes. So a decision about one holds only while there are just as many.
+fn tie_to_twins(edit entries: List<Entry>) {
+  claim differ_only_in_ids(entries, old entries)
+
+  var counts = Map<Text, Int>()
+  for entry in entries {
+    if has_only_its_title(entry) { counts.get_or_insert(entry.id, 0) += 1 }
+  }
+
+  for edit entry in entries {
+    if counts.get(entry.id) is some(count) and count > 1 { entry.id += "\n{count} alike" }
+  }
+}
+
+fn has_only_its_title(entry: Entry) -> Bool {
+  entry.number is :rounded(_) | :missing and not entry.label.title.is_empty()
 }
 
 // Two entries that read the same may be different books, and each needs its own approval.
