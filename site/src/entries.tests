@@ -55,3 +55,7 @@ test "adding or deleting a line never gives one line another's decision" (picks:
     }
   }
 }
+
+test "a book whose ISBN was left blank isn't taken for a heading" {
+  expect outline(each("Emma\tISBN:", "Emma - ISBN ?", "Emma | Austen | ISBN-13: ")) == ["1 Emma []"]
+}
