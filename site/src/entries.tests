@@ -59,3 +59,14 @@ test "adding or deleting a line never gives one line another's decision" (picks:
 test "a book whose ISBN was left blank isn't taken for a heading" {
   expect outline(each("Emma\tISBN:", "Emma - ISBN ?", "Emma | Austen | ISBN-13: ")) == ["1 Emma []"]
 }
+
+test "a line with a book's title has an entry, whatever stands in for its number" (picks: Picks) {
+  blanks = ["", "?", "n/a", "Jane Austen", "Book", "ISBN", "ISBN:", "isbn ?", "ISBN-10:", "ISBN 13"]
+  cells = picks.map(pick => blanks[Int(pick) % blanks.size])
+  for at in 0..=cells.size {
+    for divider in ["\t", ",", ";", " | ", " - "] {
+      line = (cells[..at] + ["Emma"] + cells[at..]).join(divider)
+      expect read(line).map(entry => entry.number) == [:missing]
+    }
+  }
+}
