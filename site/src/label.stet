@@ -6,6 +6,9 @@ const digit = ascii_set("0123456789")
 const dividers: List<Text> = ["|", ";", " / ", " - ", " – ", " — "]
 const small_words: List<Text> = ["a", "an", "and", "by", "of", "the"]
 
+const isbn_columns: List<Text> = ["isbn", "isbn10", "isbn13"]
+const other_columns: List<Text> = ["title", "book", "booktitle", "name", "author", "shelf", "notes"]
+
 // `details` is whatever else the line says, such as an author or a shelf mark.
 pub data Label { title: Text, details: Text, title_words: List<Text>, words: List<Text> }
 
@@ -49,9 +52,12 @@ pub fn Label.differs_from(self, other: Label) -> Bool {
   not @title.is_empty() and not other.title.is_empty() and not @agrees_with(other)
 }
 
-// Whether a line names a spreadsheet's columns.
+// Whether a line names a spreadsheet's columns. One name isn't enough, as "Emma - ISBN ?" shows.
 pub fn is_heading(line: Str) -> Bool {
-  split_prose(line).any(cell => words_of(cell).join("") is "title" | "isbn" | "isbn10" | "isbn13")
+  names = split_prose(line).map(cell => words_of(cell).join("")).filter(name => name != "")
+  (has_title, has_isbn) = (names.has("title"), names.any(name => isbn_columns.has(name)))
+  are_all_known = names.all(name => isbn_columns.has(name) or other_columns.has(name))
+  (has_title and has_isbn) or ((has_title or has_isbn) and are_all_known)
 }
 
 fn split_at_tabs(text: Str) -> List<Text> { text.split_text("\t").map(cell => Text(cell)) }

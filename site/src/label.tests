@@ -62,6 +62,6 @@ test "sharing an author, a word or nothing at all isn't agreeing" {
 }
 
 test "a heading is known by a whole cell" {
-  expect is_heading(each("Book\tAuthor\tISBN-13", "title,author", "ISBN"))
-  expect not is_heading("Emma (no ISBN)")
+  expect is_heading(each("Book\tAuthor\tISBN-13", "title,author", "ISBN", "Month,Host,Title,ISBN"))
+  expect not is_heading(each("Emma (no ISBN)", "Title - Emma", "Book"))
 }
