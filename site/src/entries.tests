@@ -70,3 +70,9 @@ test "a line with a book's title has an entry, whatever stands in for its number
     }
   }
 }
+
+test "an ISBN with a slip in its 978 isn't passed over as a barcode" {
+  expect outline("Emma\t9870141439587\t100200300")
+    == ["1 Emma [9870141439587]", "1 Emma [100200300]"]
+  expect outline("Circe 0316556343 or Emma 780141439587").size == 2
+}
