@@ -76,3 +76,22 @@ test "an ISBN with a slip in its 978 isn't passed over as a barcode" {
     == ["1 Emma [9870141439587]", "1 Emma [100200300]"]
   expect outline("Circe 0316556343 or Emma 780141439587").size == 2
 }
+
+test "thirteen digits with any one slip have an entry, even beside another number" (serial: u32) {
+  body = "{each("978", "979")}{(Int(serial) % 1_000_000_000).zero_pad(9)}"
+  book = List.filled_by(10, check => "{body}{check}").filter(isbn.is_valid_thirteen)[0]
+  digit = serial % 10
+  for at in 0..12 {
+    (before, here, next, after) =
+      (book[..at], book[at..at + 1], book[at + 1..at + 2], book[at + 2..])
+    for slip in ["{next}{here}", "{digit}{next}", "{next}", "{digit}{here}{next}"] {
+      written = "{before}{slip}{after}"
+      expect read("Emma\t100200300\t{written}").any(entry => entry.written == written)
+    }
+  }
+}
+
+test "a shop's or a library's barcode is still passed over" {
+  barcode = each("4006381333931", "9771234567003", "036000291452", "39780001234568", "12345678")
+  expect outline("Emma\t{barcode}\t0141439580") == ["1 Emma [0141439580]"]
+}
