@@ -6,6 +6,7 @@ import ./label { Label }
 import ./number { Number }
 import ./scan { Found }
 import ./shelf_mark
+import ./slips
 import ./spelling { spells }
 
 // The reader's decisions are filed under `id`, so it stays the same when other lines come and go.
@@ -117,8 +118,8 @@ fn without_extras(numbers: [Found]) -> List<Found> {
 
 fn is_likely_isbn(number: Number) -> Bool {
   match number {
-    :wrong_length(digits) => digits.size == 9 or isbn.has_book_prefix(digits)
-    :wrong_prefix(_) => false
+    :wrong_length(digits) | :wrong_prefix(digits) =>
+      digits.size == 9 or isbn.has_book_prefix(digits) or slips.has_slipped_prefix(digits)
     else => true
   }
 }

@@ -23,6 +23,17 @@ pub fn mend(written: Str) -> List<Guess> {
   valid_ones(tries)
 }
 
+// Whether a number would be a valid ISBN-13, but for one slip in its 978 or 979.
+pub fn has_slipped_prefix(written: Str) -> Bool {
+  if not (12 <= written.size <= 14) { return false }
+  for at in 0..3 {
+    tries = changes_and_swap(written, at) + insertions_and_removal(written, at)
+    if tries.any(tried => isbn.is_valid_thirteen(tried.0)) { return true }
+  }
+
+  false
+}
+
 fn valid_ones(tries: [(Text, Repair)]) -> List<Guess> {
   claim every guess: Guess {
     result.has(guess)
