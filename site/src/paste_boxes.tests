@@ -1,5 +1,6 @@
 import test_tabs { css, open_tab }
 import ./page_helpers { counts, open_with, paste_over }
+import ./isbn
 
 with test_tabs
 
@@ -59,4 +60,13 @@ test "zeros go back on a holding's number, and not on its shelf mark" {
   tab.click("Put leading zeros back on 1 number")
   expect tab.value("Library holdings text") == "Night,940.5318092 WIE,0374500010"
   expect counts(tab) == "0 1 0"
+}
+
+test "holdings with all their numbers on one line are read" {
+  set_time_limit(60s)
+  numbers = List.filled_by(5_000, n => "97801414{n + 10_001}")
+  tab = open_tab("/")
+  tab.add_file("holdings.txt", "text/plain", numbers.join(", "))
+  tab.drop_files("Library holdings text", ["holdings.txt"])
+  expect tab.texts(css(".summary"))[1] == "{numbers.count(isbn.is_valid_thirteen)} books"
 }
