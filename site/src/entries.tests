@@ -95,3 +95,13 @@ test "a shop's or a library's barcode is still passed over" {
   barcode = each("4006381333931", "9771234567003", "036000291452", "39780001234568", "12345678")
   expect outline("Emma\t{barcode}\t0141439580") == ["1 Emma [0141439580]"]
 }
+
+fn bytes_kept(text: Str) -> Int {
+  read(text).sum(entry => entry.id.size + entry.label.in_full().size + entry.label.words.size)
+}
+
+test "twice the books take about twice the room, however they're laid out" {
+  book = each("9780141439587", "9.78014E+12", "Emma 141439580", "Emma,Austen,0141439580")
+  item = book + each("\n", ", ", "\t", ";", " ")
+  expect bytes_kept(item.repeat(400)) < 3 * bytes_kept(item.repeat(200))
+}
