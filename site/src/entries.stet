@@ -9,6 +9,10 @@ import ./shelf_mark
 import ./slips
 import ./spelling { spells }
 
+// A line with more numbers than this is a whole list. No title on it is theirs, and it's too long
+// for each entry to keep a copy.
+const most_numbers_of_one_book = 50
+
 // The reader's decisions are filed under `id`, so it stays the same when other lines come and go.
 // `line` counts from 1, and `start` is where `written` begins in that line's bytes.
 pub data Entry {
@@ -78,7 +82,8 @@ pub fn read_line(text: Str, line: Size) -> List<Entry> {
   claim if scan.numbers_in(text) returns numbers { has_the_intact(result, numbers) }
 
   numbers = scan.numbers_in(text)
-  words = label.read(parts_between(text, numbers))
+  is_a_list = numbers.size > most_numbers_of_one_book
+  words = label.read(if is_a_list { [] } else { parts_between(text, numbers) })
   if numbers.is_empty() {
     if words.title.is_empty() or label.is_heading(text) { return [] }
     return [Entry { id: text.trim(), line, start: 0, written: "", number: :missing, label: words }]
@@ -86,9 +91,10 @@ pub fn read_line(text: Str, line: Size) -> List<Entry> {
 
   // A line with no title is just a run of numbers, and each of those is a book of its own.
   wanted = if words.title.is_empty() { numbers } else { without_extras(numbers) }
+  line_id = if is_a_list { fingerprint(text.trim()) } else { Text(text.trim()) }
   wanted.map(found => {
     written = text[found.start..found.end]
-    id = "{text.trim()}\n{written}"
+    id = "{line_id}\n{written}"
     Entry { id, line, start: found.start, written, number: found.number, label: words }
   })
 }
@@ -138,11 +144,13 @@ fn tie_to_list(edit entries: List<Entry>, text: Str) {
   claim differ_only_in_ids(entries, old entries)
 
   if not entries.any(is_anonymous) { return }
-  fingerprint = codec.hex(sha256.sha256(text))
+  list_id = fingerprint(text)
   for edit entry in entries {
-    if is_anonymous(entry) { entry.id += "\n{fingerprint}" }
+    if is_anonymous(entry) { entry.id += "\n{list_id}" }
   }
 }
+
+fn fingerprint(text: Str) -> Text { codec.hex(sha256.sha256(text)) }
 
 fn is_anonymous(entry: Entry) -> Bool {
   entry.number is :rounded(_) and entry.label.title.is_empty()
