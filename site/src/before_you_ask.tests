@@ -29,3 +29,22 @@ test "a hidden swap and a damaged holding are pointed out, but not a book that's
     "Circe seems to be on line 2 of the holdings, without a valid number.",
   ]
 }
+
+test "a book that got its zeros back is pointed out too, if another edition is held" {
+  tab = open_with("Frankenstein\t486282112\nEmma\t141439580", "Frankenstein\tSHE\t0141439475")
+  tab.click("Approve the 2 that lost leading zeros")
+  open_shelf(tab, "request")
+  expect tab.count(css(".lead", text: "For Frankenstein, the library has 978-0141439471")) == 1
+  tab.click("Borrow that instead of Frankenstein")
+  expect counts(tab) == "0 1 1"
+}
+
+test "a line that's added after its book was replaced is pointed out again" {
+  tab = open_with("Frankenstein\t9780486282114", "Frankenstein\tSHE\t0141439475")
+  open_shelf(tab, "request")
+  tab.click("Borrow that instead of Frankenstein")
+  tab.type("Reading list text", "Frankenstein\t9780486282114\nFrankenstein\t0486282112")
+  expect counts(tab) == "0 1 1" and tab.is_visible("Undo Frankenstein")
+  tab.click("Borrow that instead of Frankenstein")
+  expect counts(tab) == "0 1 0"
+}
