@@ -34,7 +34,9 @@ test "a book that got its zeros back is pointed out too, if another edition is h
   tab = open_with("Frankenstein\t486282112\nEmma\t141439580", "Frankenstein\tSHE\t0141439475")
   tab.click("Approve the 2 that lost leading zeros")
   open_shelf(tab, "request")
-  expect tab.count(css(".lead", text: "For Frankenstein, the library has 978-0141439471")) == 1
+  expect tab.texts(css(".lead")) == [
+    "For Frankenstein, the library has 978-0141439471 (Frankenstein · SHE). Only the title matches, so it may be another edition.",
+  ]
   tab.click("Borrow that instead of Frankenstein")
   expect counts(tab) == "0 1 1"
 }

@@ -1,44 +1,54 @@
-// Finds the valid numbers that the library hasn't got, though it may well have the book.
+// Finds the numbers to request that the library hasn't got, though it may well have the book.
 import ./catalog { Catalog }
 import ./entries { Entry }
 import ./guesses { Guess }
 import ./isbn { Isbn }
-import ./lists { Books, Decisions }
+import ./lists { Decisions }
 
 pub type Lead = held(Guess) | unreadable_holding(line: Size) | replaced_by(book: Isbn)
 
-// `named` has the entries with this number, of which there's at least one.
-pub data NearMiss { key book: Isbn, named: List<Entry>, lead: Lead }
+// `named` has the entries that this is about, and `id` is the first one's.
+pub data NearMiss { key id: Text, named: List<Entry>, lead: Lead }
 
 pub fn find(entries: [Entry], decisions: Decisions, catalog: Catalog) -> List<NearMiss> {
-  var intact: Books = Map()
+  // The key is the book that an entry asked for, and the one that it's listed under.
+  var groups = Map<(Isbn, Isbn), List<Entry>>()
   for entry in entries {
-    if entry.number.intact_book() is some(book) { intact.get_or_insert(book, []).push(entry) }
+    listed = lists.book_of(entry, decisions) else continue
+    groups.get_or_insert((entry.number.intact_book() else listed, listed), []).push(entry)
   }
 
   var misses = List<NearMiss>()
-  for book, named in intact {
-    if lead_for(book, named, decisions, catalog) is some(lead) {
-      misses.push(NearMiss { book, named, lead })
+  for (asked, listed), named in groups {
+    // A replacement is reported whatever the holdings now say, so that it can always be undone.
+    found: Lead? = if asked == listed {
+      lead_for(listed, named, catalog)
+    } else {
+      :replaced_by(listed)
     }
+
+    if found is some(lead) { misses.push(NearMiss { id: named[0].id, named, lead }) }
   }
 
   misses
 }
 
-fn lead_for(book: Isbn, named: [Entry], decisions: Decisions, catalog: Catalog) -> Lead? {
-  // A replacement is reported whatever the holdings now say, so that it can always be undone.
-  for entry in named {
-    if decisions.get(entry.id) is some(:approved(other)) { return :replaced_by(other) }
-  }
-
+fn lead_for(book: Isbn, named: [Entry], catalog: Catalog) -> Lead? {
   if catalog.holds(book) { return none }
   for entry in named {
-    if guesses.for_entry(entry, catalog).first() is some(guess) { return :held(guess) }
+    if guesses.for_entry(as_repaired(entry, book), catalog).first() is some(guess) {
+      return :held(guess)
+    }
+
     if catalog.rows_titled(entry.label).first() is some(row) {
       return :unreadable_holding(row.line)
     }
   }
 
   none
+}
+
+// The reader has settled what a damaged number was, so the guesses at its digits no longer matter.
+fn as_repaired(entry: Entry, book: Isbn) -> Entry {
+  if entry.number is :intact(_, _) { entry } else { Entry { ..entry, number: :intact(book, book) } }
 }
