@@ -114,3 +114,11 @@ test "a long number that isn't just a shelf mark is still left out of the copied
   expect tab.copied()
     == "978-0141439587 — Emma — [number left out] · [number left out] · [number left out]"
 }
+
+test "a shelf mark that shares the title's cell reaches the borrowing list" {
+  tab = open_with("Sapiens,9780062316097", "Sapiens: A History, 909.1 HAR,9780062316097")
+  open_shelf(tab, "borrow")
+  expect tab.texts(css(".at-library")) == ["Sapiens: A History, 909.1 HAR"]
+  tab.click("Copy list")
+  expect tab.copied() == "978-0062316097 — Sapiens — Sapiens: A History, 909.1 HAR"
+}
