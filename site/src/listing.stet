@@ -5,6 +5,7 @@ import ./entries { Entry }
 import ./isbn { Isbn }
 import ./label { Label }
 import ./lists { Books, Decisions }
+import ./shelf_mark
 
 // `at_library` is what the holdings say about the book, such as its shelf mark.
 pub data Row {
@@ -24,6 +25,10 @@ pub fn rows(books: Books, decisions: Decisions, catalog: Catalog) -> List<Row> {
     books.get(row.book) is some(named) and has_its_own_title(row, named, catalog)
   }
 
+  claim every row in result {
+    if catalog.row_for(row.book) is some(held) { says_where_it_is(row, held.label) }
+  }
+
   books.map((book, named) => row(book, named, decisions, catalog))
 }
 
@@ -36,6 +41,13 @@ spec fn has_its_own_title(row: Row, named: [Entry], catalog: Catalog) -> Bool {
   } else {
     row.details == "" and row.title == (catalog.row_for(row.book)?.label.title else "")
   }
+}
+
+// A row has all the library's notes, and its title too if there's a shelf mark in that.
+spec fn says_where_it_is(row: Row, held: Label) -> Bool {
+  has_mark = any at in 0..held.title.size { shelf_mark.end_of(held.title, at) is not none }
+  row.at_library.ends_with(held.details)
+    and (not has_mark or row.title == held.title or row.at_library.starts_with(held.title))
 }
 
 fn row(book: Isbn, named: [Entry], decisions: Decisions, catalog: Catalog) -> Row {

@@ -123,3 +123,13 @@ test "a shelf mark is exported whole, whatever cells are on either side of it" (
       == "978-0374500016 — Night — {left} · {mark.written()} · {right}"
   }
 }
+
+test "a shelf mark reaches the copied list from anywhere on its holding's line" (mark: Mark) {
+  written = mark.written()
+  place =
+    each("#,Night", "Night, #", "Night #", "Night (#)", "Night: A Memoir, #", "Night,Wiesel #")
+  catalog = Catalog("{place.replace("#", written)},9780374500016")
+  reading = entries.read("{each("", "Night,", "Night: A Memoir,", "Dawn,")}0374500010")
+  rows = listing.rows(lists.sort(reading, Map(), catalog).borrow, Map(), catalog)
+  expect exports.as_text(rows).contains(written)
+}
