@@ -65,9 +65,11 @@ fn row(book: Isbn, named: [Entry], decisions: Decisions, catalog: Catalog) -> Ro
   }
 }
 
-// The library's title is given only if it isn't the reader's, so that a wrong number stands out.
+// The library's title is given if it isn't the reader's, so that a wrong number stands out, or if
+// she needs the shelf mark that's in it.
 fn library_note(held: Label, own: Label?) -> Text {
-  if own is some(label) and not label.agrees_with(held) { held.in_full() } else { held.details }
+  label = own else return held.details
+  if label.agrees_with(held) and not shelf_mark.is_in(held.title) { held.details } else { held.in_full() }
 }
 
 // Returns "line 4", or "lines 4, 15".

@@ -31,6 +31,16 @@ pub fn goes_on(after: [u8]) -> Bool {
   (joiners + exponents).any(link => after.strip_prefix(link)?.first()?.is_digit() == true)
 }
 
+pub fn is_in(text: [u8]) -> Bool {
+  claim result == any at in 0..text.size { end_of(text, at) is not none }
+
+  for at in 0..text.size {
+    if end_of(text, at) is not none { return true }
+  }
+
+  false
+}
+
 // Whether the text is one shelf mark, with nothing else but perhaps a space and a year.
 pub fn is_whole(text: [u8]) -> Bool {
   end = end_of(text, 0) else return false
