@@ -1,4 +1,4 @@
-import test_tabs { css, open_tab, wait }
+import test_tabs { BrowserTab, css, open_tab, wait }
 import ./page_helpers { counts, open_shelf, open_with, paste_over }
 
 with test_tabs
@@ -105,4 +105,23 @@ test "every shelf fits a phone" {
 test "no order of clicks and keys makes the page panic" {
   set_time_limit(120s)
   open_tab("/").run_random_steps(60)
+}
+
+fn undo(tab: BrowserTab) { tab.click(css(".toast button", text: "Undo")) }
+
+test "loading the example twice can be undone, back to the reader's own list" {
+  tab = open_with("Emma\t0141439580", "")
+  tab.click("Load the example")
+  tab.click("Load the example")
+  undo(tab)
+  undo(tab)
+  expect tab.value("Reading list text") == "Emma\t0141439580"
+}
+
+test "pressing Tab on the way to Undo doesn't take it away" {
+  tab = open_with("Emma\t0141439580", "")
+  tab.click("Start with empty lists")
+  tab.press("tab")
+  undo(tab)
+  expect tab.value("Reading list text") == "Emma\t0141439580"
 }
