@@ -125,3 +125,39 @@ test "pressing Tab on the way to Undo doesn't take it away" {
   undo(tab)
   expect tab.value("Reading list text") == "Emma\t0141439580"
 }
+
+fn work_in(tab: BrowserTab) -> List<Text> {
+  [tab.value("Reading list text"), tab.value("Library holdings text"), counts(tab)]
+}
+
+test "after any two replacements, each Undo goes back by one, as far as the reader's own work" {
+  set_time_limit(120s)
+  tab = open_with("Circe\t316556343", "0316556343")
+  tab.add_file("club.csv", "text/csv", "Emma,0141439580")
+  tab.click(approve_circe)
+  var earlier = List<List<Text>>()
+  for step in [each("clear", "example", "file"), each("clear", "example", "file")] {
+    earlier.push(work_in(tab))
+    match step {
+      "clear" => tab.click("Start with empty lists")
+      "example" => tab.click("Load the example")
+      else => tab.drop_files("Reading list text", ["club.csv"])
+    }
+  }
+
+  for work in reverse earlier {
+    undo(tab)
+    expect work_in(tab) == work
+  }
+
+  expect tab.count(css(".toast")) == 0
+}
+
+test "an Undo never goes back past work that the reader did in between" {
+  tab = open_with("Emma\t0141439580", "")
+  tab.click("Load the example")
+  tab.click(approve_circe)
+  tab.click("Start with empty lists")
+  undo(tab)
+  expect counts(tab) == "6 7 4" and tab.count(css(".toast")) == 0
+}
