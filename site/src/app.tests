@@ -107,7 +107,10 @@ test "no order of clicks and keys makes the page panic" {
   open_tab("/").run_random_steps(60)
 }
 
-fn undo(tab: BrowserTab) { tab.click(css(".toast button", text: "Undo")) }
+fn undo(tab: BrowserTab) {
+  tab.click(css(".toast button", text: "Undo"))
+  wait(1s)
+}
 
 test "loading the example twice can be undone, back to the reader's own list" {
   tab = open_with("Emma\t0141439580", "")
@@ -131,7 +134,7 @@ fn work_in(tab: BrowserTab) -> List<Text> {
 }
 
 test "after any two replacements, each Undo goes back by one, as far as the reader's own work" {
-  set_time_limit(120s)
+  set_time_limit(300s)
   tab = open_with("Circe\t316556343", "0316556343")
   tab.add_file("club.csv", "text/csv", "Emma,0141439580")
   tab.click(approve_circe)
@@ -160,4 +163,21 @@ test "an Undo never goes back past work that the reader did in between" {
   tab.click("Start with empty lists")
   undo(tab)
   expect counts(tab) == "6 7 4" and tab.count(css(".toast")) == 0
+}
+
+test "a double click on Undo goes back by just one" {
+  tab = open_with("Emma\t0141439580", "")
+  tab.click("Load the example")
+  tab.click("Start with empty lists")
+  tab.double_click(css(".toast button", text: "Undo"))
+  wait(1s)
+  expect counts(tab) == "7 6 4" and tab.is_visible("Loaded the example.")
+}
+
+test "Undo goes away before it could erase another tab's work" {
+  (first, second) = (open_tab("/"), open_tab("/"))
+  first.click("Load the example")
+  expect first.count(css(".toast")) == 1
+  second.click(approve_circe)
+  expect counts(first) == "6 7 4" and first.count(css(".toast")) == 0
 }

@@ -9,16 +9,22 @@ import ./lists { Decision, Decisions }
 import ./zeros
 
 data Work { reading: Text, holdings: Text, decisions: Decisions = Map() }
+data Replacement { before: Work, notice: Text }
+
+// The next Undo waits this long, so that a double click doesn't press it too.
+const double_click_time = 500ms
+
+var undoable: List<Replacement> = []
 
 // The holdings may be long, so they're saved apart from what changes often.
 live saved_reading =
-  storage.slot("reading", Text(example.reading), on.outside_change: replace_work.stop())
+  storage.slot("reading", Text(example.reading), on.outside_change: withdraw_undo())
 
 live saved_holdings =
-  storage.slot("holdings", Text(example.holdings), on.outside_change: replace_work.stop())
+  storage.slot("holdings", Text(example.holdings), on.outside_change: withdraw_undo())
 
 live saved_decisions =
-  storage.slot("decisions", Map<Text, Decision>(), on.outside_change: replace_work.stop())
+  storage.slot("decisions", Map<Text, Decision>(), on.outside_change: withdraw_undo())
 
 pub live reading_text = @saved_reading.value
 pub live holdings_text = @saved_holdings.value
@@ -32,24 +38,27 @@ pub live to_borrow = listing.rows(@sorted.borrow, @decisions, @holdings)
 pub live to_request = listing.rows(@sorted.request, @decisions, @holdings)
 
 pub fn set_reading(text: Str) {
-  replace_work.stop()
+  if is_new_work(text, @reading_text) { withdraw_undo() }
   @saved_reading.set(text)
 }
 
 pub fn set_holdings(text: Str) {
-  replace_work.stop()
+  if is_new_work(text, @holdings_text) { withdraw_undo() }
   @saved_holdings.set(text)
 }
 
+// Someone who presses Tab to reach Undo types a tab in the box that she's in.
+fn is_new_work(text: Str, was: Str) -> Bool { text.trim() != was.trim() }
+
 pub fn decide(about: [Entry], decision: Decision) {
-  replace_work.stop()
+  withdraw_undo()
   @saved_decisions.change(decisions => {
     for entry in about { decisions[entry.id] = decision }
   })
 }
 
 pub fn undecide(about: [Entry]) {
-  replace_work.stop()
+  withdraw_undo()
   @saved_decisions.change(decisions => {
     for entry in about { _ = decisions.swap_remove(entry.id) }
   })
@@ -76,13 +85,26 @@ pub fn restore_zeros_in_holdings() {
   replace_work(Work { ..current_work(), holdings: restored }, "Put the zeros back in the holdings.")
 }
 
-// Every other change stops this action, which takes its Undo away before that can erase newer work.
+// Offers to undo this replacement, and then each that came straight before it.
 action replace_work(work: Work, notice: Text) {
   restart if running
 
-  before = current_work()
+  @undoable.push(Replacement { before: current_work(), notice })
   save(work)
-  if await toasts.show_with_button(notice, "Undo") { save(before) }
+  while copy @undoable.last() is some(last) {
+    if not await toasts.show_with_button(last.notice, "Undo") { break }
+    save(last.before)
+    _ = @undoable.pop()
+    await sleep(double_click_time)
+  }
+
+  @undoable.clear()
+}
+
+// Every other change calls this, so that an Undo can't erase newer work.
+fn withdraw_undo() {
+  replace_work.stop()
+  @undoable.clear()
 }
 
 fn current_work() -> Work {
