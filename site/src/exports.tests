@@ -113,3 +113,8 @@ test "a title can't run as a formula" {
 
   expect as_csv([row]).contains("'@SUM(1)")
 }
+
+test "a damaged number in full-width digits isn't exported" {
+  rows = to_borrow("雪国\t9780141439587\t９７８０１４１４３９５８８", "0141439580")
+  expect as_text(rows) == "978-0141439587 — 雪国 — [number left out]"
+}
