@@ -23,7 +23,7 @@ pub spec fn has_none(chars: [Char]) -> Bool {
   every from in 0..=chars.size {
     every to in from..=chars.size {
       if is_stretch(chars, from, to) {
-        chars[from..to].count(c => c.is_digit()) < 9 or is_shelf_mark(chars[from..to])
+        chars[from..to].count(is_digit) < 9 or is_shelf_mark(chars[from..to])
       }
     }
   }
@@ -63,6 +63,11 @@ fn runs_on(stretch: [Char], after: [Char]) -> Bool {
   last = stretch.last() else return false
   if begins_with_check_x(after) { return not spaces.has("{last}") }
   last.is_digit() and shelf_mark.goes_on(Text.from_chars(after[..min(3, after.size)]))
+}
+
+// A number in full-width or Arabic digits is as much a number, though the scanner can't read it.
+fn is_digit(c: Char) -> Bool {
+  if Int(c) < 128 { c.is_digit() } else { unicode.is_digit(c) }
 }
 
 // The dot is the one that a label puts between two cells.

@@ -63,3 +63,14 @@ test "a phone number goes, and so does a shelf mark that runs on into other digi
   ending = each("E+99", "e5", "X", "-X")
   expect remove("305.800973{ending}") == "[number left out]{ending}"
 }
+
+test "nine digits go and eight stay, in any script" (digits: List<u8>) {
+  zero = each('0', '０', '٠', '۰', '०', '๐')
+  number = Text.from_chars(
+    List.filled_by(9, at => Char.of(Int(zero) + (digits.get(at) else 0) % 10) else panic("a digit"))
+  )
+  expect remove("Emma {number}.") == "Emma [number left out]."
+
+  shorter = Text.from_chars(number.char_list()[1..])
+  expect remove("Emma {shorter}.") == "Emma {shorter}."
+}
