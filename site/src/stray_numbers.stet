@@ -29,7 +29,7 @@ pub spec fn has_none(chars: [Char]) -> Bool {
   }
 }
 
-pub spec fn has_few_digits(chars: [Char]) -> Bool { chars.count(c => c.is_digit()) < 8 }
+pub spec fn has_few_digits(chars: [Char]) -> Bool { chars.count(is_digit) < 8 }
 
 // Each row of digits has under eight of them, or is a shelf mark that runs on into nothing.
 pub spec fn is_harmless(chars: [Char]) -> Bool {
@@ -52,8 +52,8 @@ spec fn is_stretch(chars: [Char], from: Int, to: Int) -> Bool {
 
 // Whether a stretch's digits, from the first to the last, are just a shelf mark and any year.
 fn is_shelf_mark(stretch: [Char]) -> Bool {
-  first = stretch.find_where(c => c.is_digit()) else return false
-  last = stretch.find_last_where(c => c.is_digit()) else panic("it has digits")
+  first = stretch.find_where(is_digit) else return false
+  last = stretch.find_last_where(is_digit) else panic("it has digits")
   shelf_mark.is_whole(Text.from_chars(stretch[first..=last]))
 }
 
@@ -109,11 +109,11 @@ fn cleared(stretch: [Char], after: [Char]) -> List<Char> {
   claim if has_few_digits(stretch) { result == stretch }
   claim if is_shelf_mark(stretch) and not runs_on(stretch, after) { result == stretch }
 
-  count = stretch.count(c => c.is_digit()) + if begins_with_check_x(after) { 1 } else { 0 }
+  count = stretch.count(is_digit) + if begins_with_check_x(after) { 1 } else { 0 }
   if count < fewest_digits { return stretch }
   if is_shelf_mark(stretch) and not runs_on(stretch, after) { return stretch }
-  first = stretch.find_where(c => c.is_digit()) else panic("it has digits")
-  last = stretch.find_last_where(c => c.is_digit()) else panic("it has digits")
+  first = stretch.find_where(is_digit) else panic("it has digits")
+  last = stretch.find_last_where(is_digit) else panic("it has digits")
   stretch[..first] + notice + stretch[last + 1..]
 }
 
