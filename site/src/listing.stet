@@ -69,7 +69,11 @@ fn row(book: Isbn, named: [Entry], decisions: Decisions, catalog: Catalog) -> Ro
 // she needs the shelf mark that's in it.
 fn library_note(held: Label, own: Label?) -> Text {
   label = own else return held.details
-  if label.agrees_with(held) and not shelf_mark.is_in(held.title) { held.details } else { held.in_full() }
+  if label.agrees_with(held) and not shelf_mark.is_in(held.title) {
+    held.details
+  } else {
+    held.in_full()
+  }
 }
 
 // Returns "line 4", or "lines 4, 15".
