@@ -36,3 +36,4 @@ fn from_windows(bytes: [u8]) -> Text {
 expect decode("\u{feff}Brontë\r\nEliot\rWoolf") == "Brontë\nEliot\nWoolf"
 expect decode([0x42, 0xeb, 0x92, 0x73]) == "Bë’s"
 expect decode([0x50, 0x4b, 3, 4, 0]) is none
+expect decode([0x95, 0x20, 0x84, 0x45, 0x93, 0x99, 0x20, 0x80, 0x35]) == "• „E“™ €5"
