@@ -37,3 +37,9 @@ expect decode("\u{feff}Brontë\r\nEliot\rWoolf") == "Brontë\nEliot\nWoolf"
 expect decode([0x42, 0xeb, 0x92, 0x73]) == "Bë’s"
 expect decode([0x50, 0x4b, 3, 4, 0]) is none
 expect decode([0x95, 0x20, 0x84, 0x45, 0x93, 0x99, 0x20, 0x80, 0x35]) == "• „E“™ €5"
+
+test "every character of Windows-1252 is read as one that can be seen" {
+  byte = u8(each(0x80..0xa0))
+  is_unused = byte is 0x81 | 0x8d | 0x8f | 0x90 | 0x9d
+  expect is_unused or decode([byte])?.char_list().all(c => Int(c) > 0xff) == true
+}
