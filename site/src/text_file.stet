@@ -1,20 +1,34 @@
 // Reads the text of a file that a spreadsheet saved.
 
-// Windows-1252 differs from Latin-1 in a few characters, of which titles use these.
+// Windows-1252 differs from Latin-1 in these characters.
 const windows_characters: List<(Text, Text)> = [
+  ("\u{80}", "€"),
+  ("\u{82}", "‚"),
+  ("\u{83}", "ƒ"),
+  ("\u{84}", "„"),
   ("\u{85}", "…"),
+  ("\u{86}", "†"),
+  ("\u{87}", "‡"),
+  ("\u{88}", "ˆ"),
+  ("\u{89}", "‰"),
   ("\u{8a}", "Š"),
+  ("\u{8b}", "‹"),
   ("\u{8c}", "Œ"),
   ("\u{8e}", "Ž"),
   ("\u{91}", "‘"),
   ("\u{92}", "’"),
   ("\u{93}", "“"),
   ("\u{94}", "”"),
+  ("\u{95}", "•"),
   ("\u{96}", "–"),
   ("\u{97}", "—"),
+  ("\u{98}", "˜"),
+  ("\u{99}", "™"),
   ("\u{9a}", "š"),
+  ("\u{9b}", "›"),
   ("\u{9c}", "œ"),
   ("\u{9e}", "ž"),
+  ("\u{9f}", "Ÿ"),
 ]
 
 // Excel saves a CSV as UTF-8 or as Windows-1252. Returns none for a workbook, or another binary
