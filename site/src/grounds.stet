@@ -4,7 +4,7 @@ import ./entries { Entry }
 import ./guesses { Guess, Repair }
 import ./isbn { Isbn }
 import ./label { Label }
-import ./number { Number, padded }
+import ./number { Number, Rounded, padded }
 
 // Whether the reason that a card gives for a guess is true.
 pub spec fn is_founded(guess: Guess, entry: Entry, catalog: Catalog) -> Bool {
@@ -21,11 +21,18 @@ pub spec fn has_title(book: Isbn, label: Label, catalog: Catalog) -> Bool {
 pub spec fn is_founded_on_digits(guess: Guess, number: Number) -> Bool {
   match number {
     :missing => false
-    :rounded(rounded) => guess.repair is :complete_rounded and rounded.fits(guess.book)
+    :rounded(rounded) => completes(guess, rounded)
     :lost_zeros(digits, book) if guess.repair is :restore_zeros =>
       guess.book == book and guess.digits.bytes == padded(digits)
     else => mends_a_slip(guess, number.shown())
   }
+}
+
+// The digits that the card shows in place of the lost ones are the book's own.
+pub spec fn completes(guess: Guess, rounded: Rounded) -> Bool {
+  guess.repair is :complete_rounded
+    and rounded.fits(guess.book)
+    and isbn.parse(guess.digits) == guess.book
 }
 
 pub spec fn mends_a_slip(guess: Guess, written: [u8]) -> Bool {

@@ -3,6 +3,7 @@ import ./catalog { Catalog }
 import ./entries { Entry }
 import ./grounds { is_founded, is_founded_on_digits }
 import ./isbn { Isbn }
+import ./isbn_standard
 import ./label { Label }
 import ./number { Number, Rounded, with_zeros }
 import ./slips
@@ -139,10 +140,7 @@ fn from_digits(number: Number, titled: [Isbn], catalog: Catalog) -> List<Guess> 
 }
 
 fn completions(rounded: Rounded, titled: [Isbn], catalog: Catalog) -> List<Guess> {
-  claim every guess in result {
-    guess.repair is :complete_rounded and rounded.fits(guess.book)
-  }
-
+  claim every guess in result { grounds.completes(guess, rounded) }
   claim every book: Isbn {
     if catalog.holds(book) and rounded.fits(book) {
       offers(result, book)
@@ -163,7 +161,9 @@ fn completions(rounded: Rounded, titled: [Isbn], catalog: Catalog) -> List<Guess
 
 fn completion(rounded: Rounded, book: Isbn) -> Guess {
   claim result.book == book and result.repair is :complete_rounded
+  claim isbn.parse(result.digits) == book
 
+  proof isbn_standard.the_old_form_reads_back(book)
   is_old_form = rounded.kept.size + rounded.lost <= 10
   digits = if is_old_form and isbn.ten_digit_form(book) is some(ten) { ten } else { book }
   Guess { book, digits, repair: :complete_rounded }
