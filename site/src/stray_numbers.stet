@@ -90,7 +90,15 @@ fn remove_from(chars: [Char]) -> List<Char> {
     invariant if has_few_digits(chars) { kept + rest == chars and has_few_digits(rest) }
     invariant if is_harmless(chars) { kept + rest == chars }
 
+    // While nothing has been taken out, the next piece is one of the text's own stretches.
+    prove if is_harmless(chars) {
+      is_stretch(chars, kept.size, kept.size + end)
+        and chars[kept.size..kept.size + end] == rest[..end]
+        and chars[kept.size + end..] == rest[end..]
+    }
+
     piece = cleared(rest[..end], rest[end..])
+    prove if is_harmless(chars) { piece == rest[..end] }
     proof none_across_an_end(kept, piece)
     kept.append(piece)
     kept.push(rest[end])
