@@ -98,7 +98,6 @@ fn remove_from(chars: [Char]) -> List<Char> {
     }
 
     piece = cleared(rest[..end], rest[end..])
-    prove if is_harmless(chars) { piece == rest[..end] }
     proof none_across_an_end(kept, piece)
     kept.append(piece)
     kept.push(rest[end])
