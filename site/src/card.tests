@@ -120,3 +120,49 @@ test "an approval doesn't pass to a line that reads the same when its own is del
   tab.type("Reading list text", "Classics\t9.78014E+12")
   expect counts(tab) == "1 0 0"
 }
+
+test "a short number that was filled with zeros is rounded, and its guess is the library's copy" {
+  tab = open_with("385476000", "The Blind Assassin,0385475721")
+  expect tab.texts(css(".entry header .badge")) == ["Rounded"] and counts(tab) == "1 0 0"
+  expect tab.is_visible("Rounding took the last 3 digits, and zeros are no substitute.")
+  expect tab.count(css(".approve")) == 1 and not tab.screen().contains("lost leading zeros")
+  tab.click("Approve 978-0385475723 for line 1")
+  expect counts(tab) == "0 1 0" and tab.texts(css(".borrow .spine")) == ["The Blind Assassin"]
+}
+
+test "with no holding to fit it, such a number has no guess, and the button for zeros leaves it" {
+  tab = open_with("385476000", "")
+  expect tab.count(css(".approve")) == 0 and counts(tab) == "1 0 0"
+
+  tab.type("Reading list text", "385476000\n385475721\n141439580")
+  tab.click("Approve the 2 that lost leading zeros")
+  expect tab.texts(css(".fate .isbn")) == ["978-0385475723", "978-0141439587"]
+  expect counts(tab) == "1 0 2"
+}
+
+test "thirteen digits that end in seven zeros are rounded even with hyphens, until they're typed" {
+  tab = open_with("978-0-33-000000-0", "The Hitchhiker's Guide,9780330258647")
+  expect tab.texts(css(".entry header .badge")) == ["Rounded"] and counts(tab) == "1 0 0"
+  expect tab.is_visible("Rounding took the last 7 digits, and zeros are no substitute.")
+  expect tab.count(css(".approve")) == 1 and tab.is_visible("Approve 978-0330258647 for line 1")
+
+  tab.type("Number for line 1", "978-0-33-000000-0")
+  tab.click("Use this number for line 1")
+  expect tab.texts(css(".fate")) == ["978-0330000000 is among your purchase suggestions."]
+  expect counts(tab) == "0 0 1"
+}
+
+test "a number with fewer zeros is read as it's written" {
+  tab = open_with("", "")
+  open_shelf(tab, "request")
+  for written in ["0385476000", "0-385-47600-0", "978-0-385-47600-3"] {
+    tab.type("Reading list text", written)
+    expect counts(tab) == "0 0 1" and tab.texts(css(".thirteen")) == ["978-0385476003"]
+  }
+
+  open_shelf(tab, "doubtful")
+  tab.type("Reading list text", "385475721")
+  expect tab.texts(css(".entry header .badge")) == ["Too short"]
+  tab.click("Approve 978-0385475723 for line 1")
+  expect counts(tab) == "0 0 1"
+}

@@ -70,3 +70,11 @@ test "holdings with all their numbers on one line are read" {
   tab.drop_files("Library holdings text", ["holdings.txt"])
   expect tab.texts(css(".summary"))[1] == "{numbers.count(isbn.is_valid_thirteen)} books"
 }
+
+test "holdings that were filled with zeros are damaged, and no button rewrites them" {
+  tab = open_with("", "The Blind Assassin,385476000\nDune,978-0-33-000000-0")
+  expect tab.texts(css(".caution"))
+    == ["2 numbers are damaged, and don't count as held. The first is on line 1."]
+  expect tab.texts(css(".summary"))[1] == "0 books"
+  expect not tab.screen().contains("Put leading zeros back")
+}
