@@ -22,7 +22,9 @@ pub type Number =
 
 // A spreadsheet leaves a number with hyphens alone, so any zeros at the end of one are its own.
 pub fn from_digits(digits: Str, has_hyphens: Bool = false) -> Number {
-  spec looks_filled_in = not has_hyphens and digits.ends_with("0000")
+  spec looks_filled_in = (not has_hyphens and digits.ends_with("0000"))
+    or (not has_hyphens and digits.size < 10 and digits.ends_with("000"))
+    or (digits.size == 13 and digits.ends_with("0000000"))
   claim (result is :rounded(_)) == looks_filled_in
   claim result.intact_book() == (if looks_filled_in { none } else { isbn.parse(digits) })
   claim result.names_its_book()
@@ -31,6 +33,8 @@ pub fn from_digits(digits: Str, has_hyphens: Bool = false) -> Number {
   claim result.shown().is_prefix_of(digits.bytes)
   claim match result {
     :rounded(rounded) => rounded.kept.size + rounded.lost == digits.size
+      and not rounded.kept.ends_with("0")
+      and every at in rounded.kept.size..digits.size { digits[at] == '0' }
     else => result.shown() == digits.bytes
   }
 

@@ -1,0 +1,43 @@
+// These begin with at most one zero, so that six digits of any of them leave three to be lost.
+type Serial = Int where 10_000_000 <= it <= 999_949_999
+
+fn book_numbered(serial: Serial) -> Isbn {
+  body = "978{serial.zero_pad(9)}"
+  List.filled_by(10, check => "{body}{check}").filter_map(text => Isbn.of(text))[0]
+}
+
+// Returns what a spreadsheet shows for a value that it once saved with just its first digits.
+fn filled_in(value: Int, shown: Size) -> List<Text> {
+  unit = 10.pow("{value}".size - shown)
+  filled = (value + unit / 2) / unit * unit
+  digits = "{filled}"
+  plain: List<Text> = [
+    digits,
+    "{digits}.00",
+    filled.with_commas(),
+    "{digits[..1]}.{digits[1..]}E+{digits.size - 1}",
+  ]
+  if digits.size < 13 { return plain }
+  plain + [
+    "{digits[..3]}-{digits[3..]}",
+    "{digits[..3]}-{digits[3..4]}-{digits[4..6]}-{digits[6..12]}-{digits[12..]}",
+  ]
+}
+
+test "a number that's rounded to six digits or fewer and filled in only leads to a held book" (
+  serial: Serial,
+) {
+  book = book_numbered(serial)
+  ten = isbn.ten_digit_form(book) else panic("it begins with 978")
+  library = Catalog("{ten[..9]}-{ten[9..]}")
+  shown = each(4, 5, 6)
+  for written in number.cell_values(book).flat_map(value => filled_in(value, shown)) {
+    line = "Emma\t{written}"
+    reading = entries.read(line)
+    expect reading.size == 1 and reading[0].number is :rounded(_)
+    expect guesses.for_entry(reading[0], library).map(guess => guess.book) == [book]
+    expect guesses.for_entry(reading[0], Catalog("")) == []
+    expect plain_cases(reading, library) == [] and restore(line) == line
+    expect Catalog(line).book_count() == 0 and Catalog(line).damaged.size == 1
+  }
+}
