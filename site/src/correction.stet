@@ -10,7 +10,7 @@ pub view Correction(entry: Entry) {
   var problem: Text? = none
 
   fn submit() {
-    number = only_number_in(@typed)
+    number = scan.typed_number(@typed)
     if number.intact_book() is some(book) {
       desk.decide([entry], :typed(book))
     } else {
@@ -34,11 +34,6 @@ pub view Correction(entry: Entry) {
       <small class="refusal danger" role="alert">{problem}</small>
     }
   </form>
-}
-
-fn only_number_in(text: Str) -> Number {
-  [found] = scan.numbers_in(text) else return :missing
-  found.number
 }
 
 fn refusal(number: Number) -> Text {

@@ -69,9 +69,20 @@ test "any one wrong digit in a held number is noticed and traced" (serial: u32, 
   at = 3 + Int(place) % 10
   wrong = (Int(book[at] - '0') + 1 + Int(by) % 9) % 10
   entry = entries.read("978-{book[3..at]}{wrong}{book[at + 1..]}")[0]
+  if entry.written.ends_with("0000000") {
+    expect entry.number is :rounded(_)
+    return
+  }
+
+  // This is the one form that's held however many zeros it ends in.
+  ten = isbn.ten_digit_form(book) else panic("it begins with 978")
   expect entry.number is :bad_check(_)
-  expect for_entry(entry, Catalog(isbn.printed(book)))
+  expect for_entry(entry, Catalog("{ten[..9]}-{ten[9..]}"))
     == [Guess { book, digits: book, repair: :change(at) }]
+}
+
+test "a slip that leaves seven zeros at the end can't be told from rounding" {
+  expect entries.read("978-0000000000")[0].number == :rounded(Rounded { kept: "978", lost: 10 })
 }
 
 // This compares two finished numbers, where the code builds each slip, and shares nothing with it.

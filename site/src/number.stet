@@ -2,10 +2,6 @@
 import ./isbn { Isbn }
 import ./isbn_standard
 
-// A spreadsheet that has saved 9.78014E+12 shows it later as 9780140000000, and one such number in
-// ten passes its check by luck. Only about one real number in 10,000 ends in this many zeros.
-const telltale_zeros = "0000"
-
 const zero = ascii_set("0")
 
 // The first digits of a number, the last of which may have been rounded up, and how many are gone.
@@ -20,7 +16,6 @@ pub type Number =
   | rounded(Rounded)
   | missing
 
-// A spreadsheet leaves a number with hyphens alone, so any zeros at the end of one are its own.
 pub fn from_digits(digits: Str, has_hyphens: Bool = false) -> Number {
   spec looks_filled_in = (not has_hyphens and digits.ends_with("0000"))
     or (not has_hyphens and digits.size < 10 and digits.ends_with("000"))
@@ -38,10 +33,25 @@ pub fn from_digits(digits: Str, has_hyphens: Bool = false) -> Number {
     else => result.shown() == digits.bytes
   }
 
-  if not has_hyphens and digits.ends_with(telltale_zeros) {
-    kept = digits.trim_end_chars(zero)
-    return :rounded(Rounded { kept, lost: digits.size - kept.size })
-  }
+  if not has_telltale_zeros(digits, has_hyphens) { return at_face_value(digits) }
+  kept = digits.trim_end_chars(zero)
+  :rounded(Rounded { kept, lost: digits.size - kept.size })
+}
+
+// A spreadsheet that has saved 9.78014E+12 shows it later as 9780140000000, or in its ISBN format
+// as 978-0-14-000000-0, and 3.85476E+08 as 385476000. One such number in ten passes its check by
+// luck, while few real ones end in so many zeros.
+fn has_telltale_zeros(digits: Str, has_hyphens: Bool) -> Bool {
+  if has_hyphens { return digits.size == 13 and digits.ends_with("0000000") }
+  digits.ends_with(if digits.size < 10 { "000" } else { "0000" })
+}
+
+// Takes any zeros at the end for the number's own.
+pub fn at_face_value(digits: Str) -> Number {
+  claim result.intact_book() == isbn.parse(digits)
+  claim result is not :rounded(_) and result.shown() == digits.bytes and result.names_its_book()
+  claim (result is :lost_zeros(_, _))
+    == (digits.size < 10 and isbn_standard.is_isbn_10(padded(digits)))
 
   if isbn.parse(digits) is some(book) { return :intact(digits, book) }
   restored = with_zeros(digits)

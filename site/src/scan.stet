@@ -52,6 +52,18 @@ pub fn numbers_in(line: Str) -> List<Found> {
   found
 }
 
+// Reads the one number that the reader typed from a book. No spreadsheet gave that its hyphens, so
+// with them it may end in any number of zeros.
+pub fn typed_number(text: Str) -> Number {
+  [found] = numbers_in(text) else return :missing
+  written = text[found.start..found.end]
+  if found.number is :rounded(_) and hyphens.any(hyphen => written.contains(hyphen)) {
+    number.at_face_value(Text.from_chars(written.char_list().filter(c => c.is_digit())))
+  } else {
+    found.number
+  }
+}
+
 pub spec fn Found.is_written_in(self, line: [u8]) -> Bool {
   @start <= @end <= line.size and spells(line[@start..@end], @number)
 }

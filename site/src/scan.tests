@@ -144,9 +144,18 @@ test "zeros that a spreadsheet put back count as lost digits" {
     "9 780 330 000 000",
     "9780330000000.00",
     "9.780330000000E+12",
+    "978-0-330-00000-0",
   )
   expect digits_in(line) == ["978033???????"]
-  expect digits_in("978-0-330-00000-0") == ["9780330000000"]
+}
+
+test "a typed number keeps its last zeros only if it has hyphens of its own" {
+  hyphenated = each("978-0-33-000000-0", "ISBN-13: 978\u{2011}0330000000", "978-0 33 000000 0")
+  expect typed_number(hyphenated).intact_book() == "9780330000000"
+  expect typed_number("978-0-14-000000-0") == :bad_check("9780140000000")
+  for typed in ["ISBN-13: 9780330000000", "978 0 33 000000 0", "ISBN-13 9.78033E+12", "385476000"] {
+    expect typed_number(typed) is :rounded(_)
+  }
 }
 
 test "a hyphenated number with a digit too few or too many is still found" {
