@@ -181,3 +181,16 @@ test "Undo goes away before it could erase another tab's work" {
   second.click(approve_circe)
   expect counts(first) == "6 7 4" and first.count(css(".toast")) == 0
 }
+
+test "an approval that an earlier version saved doesn't fill a rounded number with zeros" {
+  tab = open_with("The Blind Assassin,385476000", "The Blind Assassin,0385475721")
+  tab.click("Approve 978-0385475723 for The Blind Assassin")
+  saved = tab.stored(:local, "decisions") else panic("the approval wasn't saved")
+
+  // This is what the button for lost zeros once saved for that line.
+  tab.store(:local, "decisions", saved.replace("9780385475723", "9780385476003"))
+  tab.reload()
+  expect counts(tab) == "1 0 0"
+  tab.click("Approve 978-0385475723 for The Blind Assassin")
+  expect counts(tab) == "0 1 0"
+}
