@@ -1,4 +1,8 @@
+import json
 import test_tabs { BrowserTab, css, open_tab, wait }
+import ./entries
+import ./isbn { Isbn }
+import ./lists { Decision }
 import ./page_helpers { counts, open_shelf, open_with, paste_over }
 
 with test_tabs
@@ -193,4 +197,29 @@ test "an approval that an earlier version saved doesn't fill a rounded number wi
   expect counts(tab) == "1 0 0"
   tab.click("Approve 978-0385475723 for The Blind Assassin")
   expect counts(tab) == "0 1 0"
+}
+
+test "whatever was saved, a rounded number's zeros are only requested if the reader typed them" {
+  set_time_limit(120s)
+  tab = open_with("", "")
+  rounded: List<(Text, Isbn)> = [
+    ("385476000", "9780385476003"),
+    ("3.85476E+08", "9780385476003"),
+    ("978-0-33-000000-0", "9780330000000"),
+    ("9.78033E+12", "9780330000000"),
+  ]
+  for (written, filled) in rounded {
+    choices: List<Decision> = [
+      :approved(filled),
+      :typed(filled),
+      :approved("9780141439587"),
+      :set_aside,
+    ]
+    reading = List.filled_by(choices.size, at => "Book {at},{written}").join("\n")
+    saved = Map.of(entries.read(reading), entry => (entry.id, choices[entry.line - 1]))
+    tab.type("Reading list text", reading)
+    tab.store(:local, "decisions", json.encode(saved))
+    expect tab.texts(css(".doubtful .spine")) == ["Book 0"]
+    expect tab.texts(css(".request .spine")) == ["Book 1", "Book 2"]
+  }
 }
