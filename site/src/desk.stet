@@ -28,10 +28,10 @@ live saved_decisions =
 
 pub live reading_text = @saved_reading.value
 pub live holdings_text = @saved_holdings.value
-pub live decisions = @saved_decisions.value
 
 pub live reading = entries.read(@reading_text)
 pub live holdings = Catalog(@holdings_text)
+pub live decisions = lists.in_force(@saved_decisions.value, @reading, @holdings)
 pub live damaged = @reading.filter(entry => entry.number.intact_book() is none)
 pub live sorted = lists.sort(@reading, @decisions, @holdings)
 pub live to_borrow = listing.rows(@sorted.borrow, @decisions, @holdings)
@@ -108,7 +108,7 @@ fn withdraw_undo() {
 }
 
 fn current_work() -> Work {
-  Work { reading: @reading_text, holdings: @holdings_text, decisions: @decisions }
+  Work { reading: @reading_text, holdings: @holdings_text, decisions: @saved_decisions.value }
 }
 
 fn save(work: Work) {

@@ -74,6 +74,32 @@ pub fn sort(entries: [Entry], decisions: Decisions, catalog: Catalog) -> Lists {
   Lists { borrow, request, doubtful, set_aside }
 }
 
+// Returns the saved decisions that count. Only a holding can vouch that a rounded number's lost
+// digits were zeros, so an approval that says so lapses without one.
+pub fn in_force(saved: Decisions, entries: [Entry], catalog: Catalog) -> Decisions {
+  claim every id: Text {
+    spec has_lapsed = any entry in entries {
+      entry.id == id and has_unvouched_zeros(entry, saved, catalog)
+    }
+
+    result.get(id) == (if has_lapsed { none } else { saved.get(id) })
+  }
+
+  var decisions = saved
+  for entry in entries {
+    if has_unvouched_zeros(entry, saved, catalog) { _ = decisions.swap_remove(entry.id) }
+  }
+
+  decisions
+}
+
+fn has_unvouched_zeros(entry: Entry, decisions: Decisions, catalog: Catalog) -> Bool {
+  entry.number is :rounded(rounded)
+    and decisions.get(entry.id) is some(:approved(book))
+    and rounded.book_if_filled() == book
+    and not catalog.holds(book)
+}
+
 pub fn book_of(entry: Entry, decisions: Decisions) -> Isbn? {
   // A damaged number never becomes a book unless the reader has had her say.
   claim if entry.number is not :intact(_, _) and not decisions.has(entry.id) { result is none }

@@ -34,3 +34,11 @@ test "a typed number is listed, and an entry that's set aside isn't" {
   expect lines_of(sorted.request) == [(circe, [1])]
   expect sorted.set_aside == [reading[1]] and sorted.doubtful == []
 }
+
+test "an approval that fills a rounded number with zeros counts just while that book is held" {
+  reading = entries.read("The Blind Assassin,385476000")
+  var saved: Decisions = Map()
+  saved[reading[0].id] = :approved("9780385476003")
+  expect in_force(saved, reading, Catalog("9780385476003")) == saved
+  expect in_force(saved, reading, Catalog("0385475721")).size == 0
+}

@@ -125,6 +125,9 @@ pub fn Number.digits(self) -> Text {
   }
 }
 
+// Returns the book, if any, that zeros in place of the lost digits would name.
+pub fn Rounded.book_if_filled(self) -> Isbn? { isbn.parse(with_zeros(@kept + "0".repeat(@lost))) }
+
 // Returns the least and the most that the number can have been. Programs differ in which way they
 // round a half, so both ends are included.
 pub fn Rounded.bounds(self) -> (Int, Int) {
