@@ -78,3 +78,32 @@ test "holdings that were filled with zeros are damaged, and no button rewrites t
   expect tab.texts(css(".summary"))[1] == "0 books"
   expect not tab.screen().contains("Put leading zeros back")
 }
+
+test "a record's id beside a title and an intact ISBN isn't damaged, and never becomes a book" {
+  whole = "61120081,Emma,9780141439587\n123456780,Circe,9780316556347"
+  tab = open_with("9780061120084", "{whole}\nNight,374500010\nJane Eyre,141441143,9.78014E+12")
+  expect tab.texts(css(".caution"))
+    == ["2 numbers are damaged, and don't count as held. The first is on line 3."]
+
+  tab.click("Put leading zeros back on 2 numbers")
+  expect tab.value("Library holdings text")
+    == "{whole}\nNight,0374500010\nJane Eyre,0141441143,9.78014E+12"
+  expect tab.texts(css(".caution")) == [] and counts(tab) == "0 0 1"
+
+  // Either of these would lead to To Kill a Mockingbird, if that were held.
+  tab.type("Reading list text", "6.112E+07\n9780061120048")
+  expect counts(tab) == "2 0 0" and tab.count(css(".approve")) == 0
+}
+
+test "a short number may be a damaged ISBN on a holding with no title, and on the reading list" {
+  tab = open_with(
+    "61120081,Emma,9780141439587\nNight,374500010\nJane Eyre,141441143",
+    "61120081,9780141439587",
+  )
+  expect tab.is_visible("The number on line 1 is damaged, and doesn't count as held.")
+  expect tab.is_visible("Put leading zeros back on 1 number")
+
+  tab.click("Approve the 2 that lost leading zeros")
+  expect tab.texts(css(".source"))[0] == "Line 1 · 61120081"
+  expect tab.texts(css(".doubtful .spine")) == ["Emma"] and counts(tab) == "1 1 2"
+}
