@@ -58,6 +58,13 @@ pub fn restore(text: Str) -> Text {
 fn restore_line(line: Str) -> Text {
   claim if entries.read_line(line, 1) returns on_line { result.bytes == mended(line, on_line) }
 
+  // A line that already names its book is never changed.
+  claim if entries.read_line(line, 1) returns on_line {
+    if any entry in on_line { entry.label.title != "" and entry.number is :intact(_, _) } {
+      result == line
+    }
+  }
+
   // No cell is split, or merged with the next.
   claim dividers(result) == dividers(line)
 

@@ -41,3 +41,40 @@ test "a number that's rounded to six digits or fewer and filled in only leads to
     expect Catalog(line).book_count() == 0 and Catalog(line).damaged.size == 1
   }
 }
+
+type RecordId = Int where 1_000_000 <= it <= 999_999_999
+
+fn numbers_held(holdings: Str) -> List<Text> { Catalog(holdings).rows.map(row => row.written) }
+
+test "on a titled holding with an intact ISBN, any short number changes nothing" (id: RecordId) {
+  divider = each(",", "\t", "; ")
+  ids: List<Text> = [
+    "{id}",
+    "{id}.00",
+    "61120081",
+    "38549081X",
+    "6-11200-081",
+    "385476000",
+    "6.112E+07",
+  ]
+
+  // The last of these is what rounding makes of 61120081's book, and is still reported.
+  for others in [["9780141439587"], ["0141439580", "0316556344"], ["0141439580", "9.78006E+12"]] {
+    cells = ["Emma"] + others.map(other => Text(other))
+    for short in ids {
+      for at in 0..=cells.size {
+        line = (cells[..at] + [short] + cells[at..]).join(divider)
+        expect numbers_held(line) == cells[1..] and restore(line) == line
+      }
+    }
+  }
+}
+
+test "a holding with no title, or no intact ISBN, is read as the reading list is" (id: RecordId) {
+  line =
+    each("#,9780141439587", "7,#,0141439580", "#,Emma", "#,Emma,141439580", "Emma,#,0141439581")
+  for short in [Text("{id}"), "61120081", "385476000"] {
+    text = "Circe,0316556343\n{line.replace("#", short)}"
+    expect Catalog(text).rows == entries.read(text)
+  }
+}
