@@ -18,10 +18,10 @@ pub type Catalog {
   claim is_value_index(@by_cell_value, @row_of_book.keys())
 
 pub fn Catalog.new(text: Str) -> Catalog {
-  claim result.rows == entries.read(text)
+  claim result.rows == entries.read(text, source: :holdings)
   claim result.damaged == result.rows.filter(row => row.number is not :intact(_, _) | :missing)
 
-  rows = entries.read(text)
+  rows = entries.read(text, source: :holdings)
   row_of_book = index_books(rows)
   Catalog {
     damaged: rows.filter(row => row.number.intact_book() is none and row.number is not :missing),

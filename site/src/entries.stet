@@ -13,6 +13,8 @@ import ./spelling { spells }
 // for each entry to keep a copy.
 const most_numbers_of_one_book = 50
 
+pub type Source = reading_list | holdings
+
 // The reader's decisions are filed under `id`, so it stays the same when other lines come and go.
 // `line` counts from 1, and `start` is where `written` begins in that line's bytes.
 pub data Entry {
@@ -24,13 +26,14 @@ pub data Entry {
   label: Label,
 }
 
-pub fn read(text: Str) -> List<Entry> {
+pub fn read(text: Str, source: Source = :reading_list) -> List<Entry> {
   claim are_read_from(result, text.lines())
+  claim if source is :holdings { has_no_record_ids(result) }
 
   // An approval of one entry never counts for another.
   claim have_distinct_ids(result)
 
-  var entries = read_lines(text.lines())
+  var entries = read_lines(text.lines(), source)
   tie_to_list(edit entries, text)
   tie_to_twins(edit entries)
   number_repeats(edit entries)
@@ -62,24 +65,41 @@ spec fn has_the_intact(entries: [Entry], numbers: [Found]) -> Bool {
   }
 }
 
+// No line that has a title and an intact ISBN has an entry for a number of under ten digits.
+pub spec fn has_no_record_ids(entries: [Entry]) -> Bool {
+  every book in entries {
+    if book.is_titled_and_intact() {
+      every other in entries {
+        other.line != book.line or not other.number.has_under_ten_digits()
+      }
+    }
+  }
+}
+
+pub spec fn Entry.is_titled_and_intact(self) -> Bool {
+  @label.title != "" and @number is :intact(_, _)
+}
+
 // Returns what to call an entry in a sentence.
 pub fn Entry.name(self) -> Text {
   if @label.title.is_empty() { "line {@line}" } else { @label.title }
 }
 
-fn read_lines(lines: [Str]) -> List<Entry> {
+fn read_lines(lines: [Str], source: Source) -> List<Entry> {
   claim are_read_from(result, lines)
+  claim if source is :holdings { has_no_record_ids(result) }
 
   var entries = List<Entry>()
-  for index, line in lines { entries.append(read_line(line, index + 1)) }
+  for index, line in lines { entries.append(read_line(line, index + 1, source)) }
 
   entries
 }
 
 // The ids are left unfinished, since they depend on the rest of the list.
-pub fn read_line(text: Str, line: Size) -> List<Entry> {
+pub fn read_line(text: Str, line: Size, source: Source) -> List<Entry> {
   claim every entry in result { entry.line == line and entry.is_written_in(text) }
   claim if scan.numbers_in(text) returns numbers { has_the_intact(result, numbers) }
+  claim if source is :holdings { has_no_record_ids(result) }
 
   numbers = scan.numbers_in(text)
   is_a_list = numbers.size > most_numbers_of_one_book
@@ -90,7 +110,7 @@ pub fn read_line(text: Str, line: Size) -> List<Entry> {
   }
 
   // A line with no title is just a run of numbers, and each of those is a book of its own.
-  wanted = if words.title.is_empty() { numbers } else { without_extras(numbers) }
+  wanted = if words.title.is_empty() { numbers } else { without_extras(numbers, source) }
   line_id = if is_a_list { fingerprint(text.trim()) } else { Text(text.trim()) }
   wanted.map(found => {
     written = text[found.start..found.end]
@@ -110,14 +130,23 @@ fn parts_between(text: Str, numbers: [Found]) -> List<Str> {
   parts
 }
 
-// A book's row often has a barcode too, or a second column with the other form of its number.
-fn without_extras(numbers: [Found]) -> List<Found> {
+// A book's row often has a barcode too, or a second column with the other form of its number. A
+// library's may have the id of its record, which only an intact ISBN beside it gives away.
+fn without_extras(numbers: [Found], source: Source) -> List<Found> {
   claim every found in result { numbers.has(found) }
   claim every found in numbers {
     if found.number is :intact(_, _) { result.has(found) }
   }
 
-  likely = numbers.filter(found => is_likely_isbn(found.number))
+  claim if source is :holdings and any found in result { found.number is :intact(_, _) } {
+    every found in result { not found.number.has_under_ten_digits() }
+  }
+
+  can_tell_ids = source is :holdings and numbers.any(found => found.number is :intact(_, _))
+  likely = numbers.filter(
+    found => is_likely_isbn(found.number)
+      and not (can_tell_ids and found.number.has_under_ten_digits())
+  )
   if likely.is_empty() { return numbers }
   likely.filter(found => not likely.any(other => is_worse_copy(found.number, other.number)))
 }

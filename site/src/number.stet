@@ -125,6 +125,11 @@ pub fn Number.digits(self) -> Text {
   }
 }
 
+// Digits that were rounded away count too.
+pub fn Number.has_under_ten_digits(self) -> Bool {
+  self is not :intact(_, _) and @digits().size < 10
+}
+
 // Returns the book, if any, that zeros in place of the lost digits would name.
 pub fn Rounded.book_if_filled(self) -> Isbn? { isbn.parse(with_zeros(@kept + "0".repeat(@lost))) }
 

@@ -46,29 +46,30 @@ pub proof fn plain_cases_only_add_zeros(lines: [Str], reading: [Entry], catalog:
   }
 }
 
-// Returns a list's text, with the zeros back on each number that they'd make valid.
+// Returns the holdings' text, with the zeros back on each number that they'd make valid.
 pub fn restore(text: Str) -> Text {
-  claim if every line in text.lines() { entries.read_line(line, 1) returns _ } {
-    result.bytes == text.lines().map(line => mended(line, entries.read_line(line, 1))).join("\n")
+  claim if every line in text.lines() { entries.read_line(line, 1, :holdings) returns _ } {
+    result.bytes
+      == text.lines().map(line => mended(line, entries.read_line(line, 1, :holdings))).join("\n")
   }
 
   text.lines().map(line => restore_line(line)).join("\n")
 }
 
 fn restore_line(line: Str) -> Text {
-  claim if entries.read_line(line, 1) returns on_line { result.bytes == mended(line, on_line) }
+  claim if entries.read_line(line, 1, :holdings) returns on_line {
+    result.bytes == mended(line, on_line)
+  }
 
   // A line that already names its book is never changed.
-  claim if entries.read_line(line, 1) returns on_line {
-    if any entry in on_line { entry.label.title != "" and entry.number is :intact(_, _) } {
-      result == line
-    }
+  claim if entries.read_line(line, 1, :holdings) returns on_line {
+    if any entry in on_line { entry.is_titled_and_intact() } { result == line }
   }
 
   // No cell is split, or merged with the next.
   claim dividers(result) == dividers(line)
 
-  on_line = entries.read_line(line, 1)
+  on_line = entries.read_line(line, 1, :holdings)
   var restored = "", from: Size = 0
   for at, entry in on_line {
     invariant from <= line.size and dividers(restored) == dividers(line.bytes[..from])
@@ -119,6 +120,8 @@ expect restore("Brontë\t141441143\n\n61120081, 141439581, 141439580;")
 
 expect restore("9.78033E+12\n1.4144E+08") == "9.78033E+12\n1.4144E+08"
 expect restore("Emma,141439580,0,FIC") == "Emma,0141439580,0,FIC"
+expect restore("0-14-143958-0\t141441143") == "0-14-143958-0\t0141441143"
+expect restore("Brontë\t0-14-143958-0\t141441143") == "Brontë\t0-14-143958-0\t141441143"
 
 test "zeros go back on each number that lost them, and the other cells stay as they were" {
   (was, now) = each(
@@ -128,7 +131,7 @@ test "zeros go back on each number that lost them, and the other cells stay as t
     ("1.41439580E+08", "0141439580"),
     ("1.4143958E+08", "1.4143958E+08"),
     ("141439581", "141439581"),
-    ("0-14-143958-0", "0-14-143958-0"),
+    ("0-14-143958-1", "0-14-143958-1"),
   )
   divider = each("\t", ",", ";", " | ")
   restored = restore(["Brontë", was, "0", "141441143", "FIC"].join(divider))
