@@ -122,3 +122,28 @@ test "a shelf mark that shares the title's cell reaches the borrowing list" {
   tab.click("Copy list")
   expect tab.copied() == "978-0062316097 — Sapiens — Sapiens: A History, 909.1 HAR"
 }
+
+test "a title that was typed with commas and spaces is exported whole, from either list" {
+  tab = open_with(
+    "Fahrenheit 451, 1953, 249 pp, 9781451673319\n9780451524935",
+    "1984, 823.912 ORW,9780451524935",
+  )
+  open_shelf(tab, "request")
+  tab.click("Copy list")
+  expect tab.copied() == "978-1451673319 — Fahrenheit 451, 1953, 249 pp"
+  tab.click("Download CSV")
+
+  open_shelf(tab, "borrow")
+  tab.click("Copy list")
+  expect tab.copied() == "978-0451524935 — 1984, 823.912 ORW"
+  tab.click("Download CSV")
+  expect tab.downloads().map(file => file.text().lines()[1..].join("\n"))
+    == [`978-1451673319,"Fahrenheit 451, 1953, 249 pp",,`, `978-0451524935,"1984, 823.912 ORW",,`]
+}
+
+test "a number that's grouped by bare commas, or by spaces alone, is still left out" {
+  tab = open_with("Emma\t9780141439587\t978,014,14395,8\t0 14 14395 0", "")
+  open_shelf(tab, "request")
+  tab.click("Copy list")
+  expect tab.copied() == "978-0141439587 — Emma — [number left out] · [number left out]"
+}
