@@ -45,10 +45,17 @@ pub spec fn is_harmless(chars: [Char]) -> Bool {
 
 // Whether this is all that lies between one end of a number and the next.
 spec fn is_stretch(chars: [Char], from: Int, to: Int) -> Bool {
-  (from == 0 or ends_number(chars[from - 1]))
-    and (to == chars.size or ends_number(chars[to]))
-    and not chars[from..to].any(ends_number)
+  (from == 0 or ends_row(chars, from - 1))
+    and (to == chars.size or ends_row(chars, to))
+    and every at in from..to { not ends_row(chars, at) }
 }
+
+// A comma or a space alone may group a number's digits, but the two together part it from the next.
+spec fn ends_row(chars: [Char], at: Int) -> Bool {
+  ends_number(chars[at]) or (at > 0 and chars[at - 1] == ',' and is_space(chars[at]))
+}
+
+fn is_space(c: Char) -> Bool { spaces.has("{c}") }
 
 // Whether a stretch's digits, from the first to the last, are just a shelf mark and any year.
 fn is_shelf_mark(stretch: [Char]) -> Bool {

@@ -74,3 +74,25 @@ test "nine digits go and eight stay, in any script" (digits: List<u8>) {
   shorter = Text.from_chars(number.char_list()[1..])
   expect remove("Emma {shorter}.") == "Emma {shorter}."
 }
+
+// Each phrase is paired with what an export should make of it.
+const phrases: List<(Text, Text)> = [
+  ("Fahrenheit 451", "Fahrenheit 451"),
+  ("1953", "1953"),
+  ("249 pp", "249 pp"),
+  ("2027-01-08", "2027-01-08"),
+  ("20,000", "20,000"),
+  ("823.912 1995", "823.912 1995"),
+  ("940.5318092 WIE", "940.5318092 WIE"),
+  ("X", "X"),
+  ("", ""),
+  ("978,014,14395,8", "[number left out]"),
+  ("0 14 14395 0", "[number left out]"),
+  ("978 ,014 ,14395", "[number left out]"),
+]
+
+test "between commas with spaces, each phrase stays or goes as it would alone" (picks: List<u8>) {
+  comma = each(", ", ",  ", " , ", ",\u{a0}")
+  picked = picks.map(pick => phrases[Int(pick) % phrases.size])
+  expect remove(picked.map(pair => pair.0).join(comma)) == picked.map(pair => pair.1).join(comma)
+}
