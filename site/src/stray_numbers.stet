@@ -92,8 +92,8 @@ fn remove_from(chars: [Char]) -> List<Char> {
   claim if has_few_digits(chars) or is_harmless(chars) { result == chars }
 
   var kept = List<Char>(), rest = chars
-  while rest.find_where(ends_number) is some(end) {
-    invariant has_none(kept) and (kept.is_empty() or ends_number(kept[kept.size - 1]))
+  while first_end(rest) is some(end) {
+    invariant has_none(kept) and (kept.is_empty() or ends_row(kept, kept.size - 1))
     invariant if has_few_digits(chars) { kept + rest == chars and has_few_digits(rest) }
     invariant if is_harmless(chars) { kept + rest == chars }
 
@@ -107,19 +107,37 @@ fn remove_from(chars: [Char]) -> List<Char> {
     piece = cleared(rest[..end], rest[end..])
     proof none_across_an_end(kept, piece)
     kept.append(piece)
+    proof none_with_an_end(kept, rest[end])
     kept.push(rest[end])
     rest = rest[end + 1..]
   }
 
+  prove if is_harmless(chars) {
+    is_stretch(chars, kept.size, chars.size) and chars[kept.size..] == rest
+  }
+
   last = cleared(rest, [])
+  proof none_across_an_end(kept, last)
   kept + last
+}
+
+fn first_end(chars: [Char]) -> Size? {
+  claim is_stretch(chars, 0, result else chars.size)
+  claim if result is some(end) { end < chars.size }
+
+  for at, c in chars {
+    if ends_number(c) or (at > 0 and chars[at - 1] == ',' and is_space(c)) { return at }
+  }
+
+  none
 }
 
 // `stretch` has only digits, spaces and marks. Those around its number are kept.
 fn cleared(stretch: [Char], after: [Char]) -> List<Char> {
-  proved require not stretch.any(ends_number)
+  proved require is_stretch(stretch, 0, stretch.size)
 
   claim has_none(result)
+  claim if stretch.last() == ',' { result.last() == ',' }
   claim if has_few_digits(stretch) { result == stretch }
   claim if is_shelf_mark(stretch) and not runs_on(stretch, after) { result == stretch }
 
@@ -137,10 +155,7 @@ fn begins_with_check_x(chars: [Char]) -> Bool {
 
 proof fn none_across_an_end(left: [Char], right: [Char]) {
   require has_none(left) and has_none(right)
-  require left.is_empty()
-    or right.is_empty()
-    or ends_number(left[left.size - 1])
-    or ends_number(right[0])
+  require left.is_empty() or ends_row(left, left.size - 1)
   claim has_none(left + right)
 
   // No stretch reaches across the join, so each is one of the left's or the right's.
@@ -158,4 +173,9 @@ proof fn none_across_an_end(left: [Char], right: [Char]) {
       }
     }
   }
+}
+
+proof fn none_with_an_end(chars: [Char], end: Char) {
+  require has_none(chars) and ends_row(chars + [end], chars.size)
+  claim has_none(chars + [end])
 }

@@ -27,6 +27,7 @@ test "the numbers in titles, dates and shelf marks stay" {
     "1914-1918: 100 Photographs",
     "2027-01-08",
     "823.912 WOO 1992",
+    "823.912, 1995",
     "1815 · 480 · 12.99",
     "1941 и 1945 и 1953",
   )
@@ -54,7 +55,7 @@ test "a phone number goes, and so does a shelf mark that runs on into other digi
     "823.912 19955",
     "823.9124 199",
     "823.912-1995",
-    "823.912, 1995",
+    "823.912,1995",
     "823.912 1995 2",
     "823.912 823.914",
   )
@@ -73,6 +74,10 @@ test "nine digits go and eight stay, in any script" (digits: List<u8>) {
 
   shorter = Text.from_chars(number.char_list()[1..])
   expect remove("Emma {shorter}.") == "Emma {shorter}."
+}
+
+test "a damaged ISBN that's grouped by commas and spaces can't be told from a list, and stays" {
+  expect remove("978, 014, 14395, 8") == "978, 014, 14395, 8"
 }
 
 // Each phrase is paired with what an export should make of it.
