@@ -69,14 +69,12 @@ test "any one wrong digit in a held number is noticed and traced" (serial: u32, 
   at = 3 + Int(place) % 10
   wrong = (Int(book[at] - '0') + 1 + Int(by) % 9) % 10
   entry = entries.read("978-{book[3..at]}{wrong}{book[at + 1..]}")[0]
-  if entry.written.ends_with("0000000") {
-    expect entry.number is :rounded(_)
-    return
-  }
+  looks_rounded = entry.written.ends_with("0000000")
+  expect if looks_rounded { entry.number is :rounded(_) } else { entry.number is :bad_check(_) }
+  if looks_rounded { return }
 
   // This is the one form that's held however many zeros it ends in.
   ten = isbn.ten_digit_form(book) else panic("it begins with 978")
-  expect entry.number is :bad_check(_)
   expect for_entry(entry, Catalog("{ten[..9]}-{ten[9..]}"))
     == [Guess { book, digits: book, repair: :change(at) }]
 }
