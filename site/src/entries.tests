@@ -17,6 +17,7 @@ test "a barcode, or a worse copy of the same number, isn't a second book" {
 test "a damaged number that may be another book is kept" {
   expect outline("Emma\t0141439580\t9.78045E+12").size == 2
   expect outline("0141439580, 9.78014E+12, 1234567").size == 3
+  expect outline("Emma,12345000,9780141439587").size == 2
   expect outline("Emma\t1234567") == ["1 Emma [1234567]"]
 }
 

@@ -112,6 +112,7 @@ fn remove_from(chars: [Char]) -> List<Char> {
     rest = rest[end + 1..]
   }
 
+  // What's left is the text's last stretch.
   prove if is_harmless(chars) {
     is_stretch(chars, kept.size, chars.size) and chars[kept.size..] == rest
   }
@@ -121,6 +122,7 @@ fn remove_from(chars: [Char]) -> List<Char> {
   kept + last
 }
 
+// Returns where the first row of digits ends, if that's before the text does.
 fn first_end(chars: [Char]) -> Size? {
   claim is_stretch(chars, 0, result else chars.size)
   claim if result is some(end) { end < chars.size }
