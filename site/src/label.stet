@@ -54,11 +54,14 @@ pub fn Label.differs_from(self, other: Label) -> Bool {
 
 // Whether a line names a spreadsheet's columns. One name isn't enough, as "Emma - ISBN ?" shows.
 pub fn is_heading(line: Str) -> Bool {
-  names = split_prose(line).map(cell => words_of(cell).join("")).filter(name => name != "")
+  names = split_prose(line).map(cell => column_name(cell)).filter(name => name != "")
   (has_title, has_isbn) = (names.has("title"), names.any(name => isbn_columns.has(name)))
   are_all_known = names.all(name => isbn_columns.has(name) or other_columns.has(name))
   (has_title and has_isbn) or ((has_title or has_isbn) and are_all_known)
 }
+
+// Returns a column's name without its case, spaces or punctuation.
+pub fn column_name(cell: Str) -> Text { words_of(cell).join("") }
 
 fn split_at_tabs(text: Str) -> List<Text> { text.split_text("\t").map(cell => Text(cell)) }
 
