@@ -103,7 +103,7 @@ pub fn read_line(text: Str, line: Size, source: Source) -> List<Entry> {
 
   numbers = scan.numbers_in(text)
   is_a_list = numbers.size > most_numbers_of_one_book
-  words = label.read(if is_a_list { [] } else { parts_between(text, numbers) })
+  words = label.read(if is_a_list { [] } else { scan.parts_between(text, numbers) })
   if numbers.is_empty() {
     if words.title.is_empty() or label.is_heading(text) { return [] }
     return [Entry { id: text.trim(), line, start: 0, written: "", number: :missing, label: words }]
@@ -117,17 +117,6 @@ pub fn read_line(text: Str, line: Size, source: Source) -> List<Entry> {
     id = "{line_id}\n{written}"
     Entry { id, line, start: found.start, written, number: found.number, label: words }
   })
-}
-
-fn parts_between(text: Str, numbers: [Found]) -> List<Str> {
-  var parts = List<Str>(), from: Size = 0
-  for found in numbers {
-    parts.push(text[from..found.start])
-    from = found.end
-  }
-
-  parts.push(text[from..])
-  parts
 }
 
 // A book's row often has a barcode too, or a second column with the other form of its number. A

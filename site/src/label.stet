@@ -3,7 +3,8 @@ import unicode
 import ./shelf_mark
 
 const digit = ascii_set("0123456789")
-const dividers: List<Text> = ["|", ";", " / ", " - ", " – ", " — "]
+const spaced_marks: List<Text> = [" / ", " - ", " – ", " — "]
+const dividers: List<Text> = ["|", ";"] + spaced_marks
 const small_words: List<Text> = ["a", "an", "and", "by", "of", "the"]
 
 const isbn_columns: List<Text> = ["isbn", "isbn10", "isbn13"]
@@ -15,17 +16,33 @@ pub data Label { title: Text, details: Text, title_words: List<Text>, words: Lis
 // `parts` are the pieces of a line that are left when its numbers are cut out.
 pub fn read(parts: [Str]) -> Label {
   has_tabs = parts.any(part => part.has('\t'))
-  var cells = parts
-    .flat_map(part => if has_tabs { split_at_tabs(part) } else { split_prose(part) })
-    .map(cell => tidy(cell))
-    .filter(cell => has_words(cell))
+  var cells = with_words(parts.flat_map(part => if has_tabs {
+    split_at_tabs(part)
+  } else {
+    split_prose(part)
+  }))
+
   if not cells.is_empty() and is_row_number(cells[0]) { _ = cells.remove(0) }
 
   title = without_row_number(cells.first() else "")
-  details = cells[min(1, cells.size)..].join(" · ")
+  labeled(title, cells[min(1, cells.size)..], title)
+}
+
+// Under a heading, the title and the notes are known, and are kept whole.
+pub fn of_row(title: Str, notes: [Text]) -> Label {
+  claim result.title == title and result.details == notes.join(" · ")
+
+  // A library's title goes on to the author, as in "Night / Elie Wiesel".
+  var own_title = title
+  for mark in spaced_marks { own_title = own_title.cut_text(mark).0 }
+  labeled(title, notes, own_title)
+}
+
+fn labeled(title: Str, notes: [Text], own_title: Str) -> Label {
+  details = notes.join(" · ")
 
   // One list often has a subtitle or a series that the other leaves out.
-  main_title = title.cut(':').0.cut('(').0
+  main_title = own_title.cut(':').0.cut('(').0
   Label {
     title,
     details,
@@ -34,8 +51,13 @@ pub fn read(parts: [Str]) -> Label {
   }
 }
 
+// Returns those of the pieces around a number that say something, tidied.
+pub fn with_words(pieces: [Text]) -> List<Text> {
+  pieces.map(piece => tidy(piece)).filter(piece => has_words(piece))
+}
+
 pub fn Label.in_full(self) -> Text {
-  if @details.is_empty() { @title } else { "{@title} · {@details}" }
+  if @title.is_empty() or @details.is_empty() { @title + @details } else { "{@title} · {@details}" }
 }
 
 // Each title has to be found on the other's line, so that "Dune" isn't taken for "Dune Messiah",

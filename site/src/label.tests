@@ -65,3 +65,16 @@ test "a heading is known by a whole cell" {
   expect is_heading(each("Book\tAuthor\tISBN-13", "title,author", "ISBN", "Month,Host,Title,ISBN"))
   expect not is_heading(each("Emma (no ISBN)", "Title - Emma", "Book"))
 }
+
+test "the other list needn't have what follows a colon, a parenthesis, or a spaced slash or dash" {
+  title = "Night{each(": ", " (", " / ", " - ", " – ", " — ")}Elie Wiesel"
+  expect of_row(title, []).title == title and of_row(title, []).agrees_with(label_of("Night"))
+  expect not of_row(each("Night-Watch", "Night/Day", "Night; Dawn"), [])
+    .agrees_with(label_of("Night"))
+}
+
+test "a row's notes may complete a title, but aren't one" {
+  expect of_row("Emma", ["Jane Austen"]).agrees_with(label_of("Emma by Jane Austen"))
+  expect not of_row("", ["Emma"]).agrees_with(label_of("Emma"))
+  expect of_row("", ["Austen", "FIC"]).in_full() == "Austen · FIC"
+}

@@ -52,6 +52,18 @@ pub fn numbers_in(line: Str) -> List<Found> {
   found
 }
 
+// Returns what's left of a text when its numbers are cut out.
+pub fn parts_between(text: Str, numbers: [Found]) -> List<Str> {
+  var parts = List<Str>(), from: Size = 0
+  for found in numbers {
+    parts.push(text[from..found.start])
+    from = found.end
+  }
+
+  parts.push(text[from..])
+  parts
+}
+
 // Reads the one number that the reader typed from a book. No spreadsheet gave that its hyphens, so
 // with them it may end in any number of zeros.
 pub fn typed_number(text: Str) -> Number {
