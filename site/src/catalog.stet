@@ -1,5 +1,6 @@
 // The library's holdings, indexed so that a list of many thousands can be searched as someone
 // types.
+import ./columns { Heading }
 import ./entries { Entry }
 import ./isbn { Isbn }
 import ./label { Label }
@@ -17,11 +18,11 @@ pub type Catalog {
   claim is_word_index(@rows_with_word, @rows)
   claim is_value_index(@by_cell_value, @row_of_book.keys())
 
-pub fn Catalog.new(text: Str) -> Catalog {
-  claim result.rows == entries.read(text, source: :holdings)
+pub fn Catalog.new(text: Str, heading: Heading? = none) -> Catalog {
+  claim result.rows == entries.read(text, source: :holdings, heading)
   claim result.damaged == result.rows.filter(row => row.number is not :intact(_, _) | :missing)
 
-  rows = entries.read(text, source: :holdings)
+  rows = entries.read(text, source: :holdings, heading)
   row_of_book = index_books(rows)
   Catalog {
     damaged: rows.filter(row => row.number.intact_book() is none and row.number is not :missing),

@@ -1,10 +1,12 @@
 // Turns a pasted list into entries: one for each book number, and one for each line that has none.
 import codec
 import sha256
+import ./columns { Heading }
 import ./isbn
 import ./label { Label }
 import ./number { Number }
 import ./scan { Found }
+import ./sheet { Row }
 import ./shelf_mark
 import ./slips
 import ./spelling { spells }
@@ -26,28 +28,44 @@ pub data Entry {
   label: Label,
 }
 
-pub fn read(text: Str, source: Source = :reading_list) -> List<Entry> {
-  claim are_read_from(result, text.lines())
+pub fn read(text: Str, source: Source = :reading_list, heading: Heading? = none) -> List<Entry> {
+  claim are_read_from(result, text.lines(), heading)
   claim if source is :holdings { has_no_record_ids(result) }
 
   // An approval of one entry never counts for another.
   claim have_distinct_ids(result)
 
-  var entries = read_lines(text.lines(), source)
+  var entries = read_lines(text.lines(), source, heading)
   tie_to_list(edit entries, text)
   tie_to_twins(edit entries)
   number_repeats(edit entries)
   entries
 }
 
-// Each entry is written where it says, and each intact number that the scanner finds has an entry.
-pub spec fn are_read_from(entries: [Entry], lines: [Str]) -> Bool {
+// Each entry is written where it says, which on a row is in an ISBN cell. Each intact number that
+// the scanner finds, on a free line or in such a cell, has an entry.
+pub spec fn are_read_from(entries: [Entry], lines: [Str], heading: Heading?) -> Bool {
   (every entry in entries {
-    lines.get(entry.line - 1) is some(line) and entry.is_written_in(line)
-  })
-    and every line in lines {
-      if scan.numbers_in(line) returns numbers { has_the_intact(entries, numbers) }
+    lines.get(entry.line - 1) is some(line)
+      and entry.is_written_in(line)
+      and entry.keeps_to_isbn_cells(line, heading)
+  }) and every at, line in lines { has_the_intact_of(entries, line, at + 1, heading) }
+}
+
+pub spec fn Entry.keeps_to_isbn_cells(self, line: Str, heading: Heading?) -> Bool {
+  if heading is some(above) and sheet.fits(line, @line, above) {
+    @number is :missing or sheet.is_in_isbn_cell(line, above, @start, @start + @written.size)
+  }
+}
+
+spec fn has_the_intact_of(entries: [Entry], text: Str, line: Size, heading: Heading?) -> Bool {
+  if sheet.read_line(text, line, heading) returns kind {
+    match kind {
+      :free => if scan.numbers_in(text) returns numbers { has_the_intact(entries, numbers) }
+      :passed_over => true
+      :row(row) => has_the_intact(entries, row.numbers)
     }
+  }
 }
 
 // Cards, warnings and buttons are all about entries, so none of them is about a shelf mark.
@@ -85,18 +103,34 @@ pub fn Entry.name(self) -> Text {
   if @label.title.is_empty() { "line {@line}" } else { @label.title }
 }
 
-fn read_lines(lines: [Str], source: Source) -> List<Entry> {
-  claim are_read_from(result, lines)
+fn read_lines(lines: [Str], source: Source, heading: Heading?) -> List<Entry> {
+  claim are_read_from(result, lines, heading)
   claim if source is :holdings { has_no_record_ids(result) }
 
   var entries = List<Entry>()
-  for index, line in lines { entries.append(read_line(line, index + 1, source)) }
+  for index, line in lines { entries.append(read_line(line, index + 1, source, heading)) }
 
   entries
 }
 
 // The ids are left unfinished, since they depend on the rest of the list.
-pub fn read_line(text: Str, line: Size, source: Source) -> List<Entry> {
+pub fn read_line(text: Str, line: Size, source: Source, heading: Heading?) -> List<Entry> {
+  claim every entry in result {
+    entry.line == line and entry.is_written_in(text) and entry.keeps_to_isbn_cells(text, heading)
+  }
+
+  claim has_the_intact_of(result, text, line, heading)
+  claim if source is :holdings { has_no_record_ids(result) }
+  claim if heading is none { result == read_free_line(text, line, source) }
+
+  match sheet.read_line(text, line, heading) {
+    :free => read_free_line(text, line, source)
+    :passed_over => []
+    :row(row) => read_row(row, text, line, source)
+  }
+}
+
+fn read_free_line(text: Str, line: Size, source: Source) -> List<Entry> {
   claim every entry in result { entry.line == line and entry.is_written_in(text) }
   claim if scan.numbers_in(text) returns numbers { has_the_intact(result, numbers) }
   claim if source is :holdings { has_no_record_ids(result) }
@@ -109,14 +143,34 @@ pub fn read_line(text: Str, line: Size, source: Source) -> List<Entry> {
     return [Entry { id: text.trim(), line, start: 0, written: "", number: :missing, label: words }]
   }
 
-  // A line with no title is just a run of numbers, and each of those is a book of its own.
-  wanted = if words.title.is_empty() { numbers } else { without_extras(numbers, source) }
   line_id = if is_a_list { fingerprint(text.trim()) } else { Text(text.trim()) }
-  wanted.map(found => {
+  wanted(numbers, words, source).map(found => {
     written = text[found.start..found.end]
     id = "{line_id}\n{written}"
     Entry { id, line, start: found.start, written, number: found.number, label: words }
   })
+}
+
+// An id says where its number stands, so that the same digits in another column have another.
+fn read_row(row: Row, text: Str, line: Size, source: Source) -> List<Entry> {
+  is_a_list = row.numbers.size > most_numbers_of_one_book
+  words = if is_a_list { label.read([]) } else { label.of_row(row.title, row.notes) }
+  if row.numbers.is_empty() {
+    if row.is_blank { return [] }
+    return [Entry { id: "{text}\n", line, start: 0, written: "", number: :missing, label: words }]
+  }
+
+  line_id = if is_a_list { fingerprint(text) } else { Text(text) }
+  wanted(row.numbers, words, source).map(found => {
+    written = text[found.start..found.end]
+    id = "{line_id}\n{written} at {found.start}"
+    Entry { id, line, start: found.start, written, number: found.number, label: words }
+  })
+}
+
+// A line with no title is just a run of numbers, and each of those is a book of its own.
+fn wanted(numbers: [Found], words: Label, source: Source) -> List<Found> {
+  if words.title.is_empty() { numbers } else { without_extras(numbers, source) }
 }
 
 // A book's row often has a barcode too, or a second column with the other form of its number. A
@@ -190,7 +244,7 @@ fn tie_to_twins(edit entries: List<Entry>) {
 }
 
 fn has_only_its_title(entry: Entry) -> Bool {
-  entry.number is :rounded(_) | :missing and not entry.label.title.is_empty()
+  entry.number is :missing or (entry.number is :rounded(_) and not entry.label.title.is_empty())
 }
 
 // Two entries that read the same may be different books, and each needs its own approval.

@@ -106,3 +106,36 @@ test "twice the books take about twice the room, however they're laid out" {
   item = book + each("\n", ", ", "\t", ";", " ")
   expect bytes_kept(item.repeat(400)) < 3 * bytes_kept(item.repeat(200))
 }
+
+fn outline_by_columns(text: Str, source: Source = :reading_list) -> List<Text> {
+  read(text, source, columns.heading_of(text))
+    .map(entry => "{entry.line} {entry.label.in_full()} [{entry.written}]")
+}
+
+test "a row with no number has an entry, unless all that isn't ignored is blank" {
+  text = "Month,Title,Notes,ISBN\nMay,Emma,,\nJune,,ask,\nJuly,,,?\n0141439580,, ,\"\"\n,,,"
+  expect outline_by_columns(text) == ["2 Emma []", "3 ask []", "4  []"]
+}
+
+test "among a titled row's ISBN cells, barcodes, worse copies and a record's id are passed over" {
+  text = "Title,ISBN,ISBN13\nEmma,31234000567891,0141439580\nEmma,141439580,9.78014E+12"
+  expect outline_by_columns(text) == ["2 Emma [0141439580]", "3 Emma [141439580]"]
+
+  with_id = "Title,ISBN,ISBN13\nEmma,61120081,9780141439587\n,61120081,9780141439587"
+  expect outline_by_columns(with_id).size == 4
+  expect outline_by_columns(with_id, :holdings)
+    == ["2 Emma [9780141439587]", "3  [61120081]", "3  [9780141439587]"]
+}
+
+test "the lines above a heading, and those that don't fit it, are read as if it weren't there" {
+  line = each("Austen,Emma,0141439580,4155550105", "Club 2027", "Emma\t141439580", "ISBN")
+  by_columns = outline_by_columns("{line}\nAuthor,Title,ISBN\n{line}")
+  expect by_columns == outline_by_columns("{line}\n\n{line}")
+  expect outline_by_columns("Austen,Emma,0141439580\nAuthor,Title,ISBN")
+    == ["1 Austen · Emma [0141439580]"]
+}
+
+test "a row with over fifty numbers in its ISBN cells is a list" {
+  text = "Title\tISBN\nEmma\t{"0141439580 hbk ".repeat(51)}"
+  expect outline_by_columns(text) == List.filled(51, Text("2  [0141439580]"))
+}

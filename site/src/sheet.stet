@@ -21,6 +21,17 @@ pub fn read_line(text: Str, line: Size, heading: Heading?) -> Line {
   if repeats(above, text, spans) { :passed_over } else { :row(read_row(text, spans, above)) }
 }
 
+// Whether a line comes after the heading, and has as many cells.
+pub spec fn fits(text: Str, line: Size, heading: Heading) -> Bool {
+  line > heading.line and cells.split(text, heading.divider).size == heading.columns.size
+}
+
+pub spec fn is_in_isbn_cell(text: Str, heading: Heading, start: Int, end: Int) -> Bool {
+  any at, span in cells.split(text, heading.divider) {
+    heading.columns.get(at)?.role == :isbn and span.start <= start and end <= span.end
+  }
+}
+
 // Returns the numbers of the lines under the heading that have more or fewer cells than it.
 pub fn misfits(text: Str, heading: Heading) -> List<Size> {
   var found = List<Size>()

@@ -1,5 +1,6 @@
 // A spreadsheet drops zeros from a whole column at once, so they can be approved all at once too.
 import ./catalog { Catalog }
+import ./columns { Heading }
 import ./entries { Entry }
 import ./guesses
 import ./isbn { Isbn }
@@ -36,8 +37,13 @@ spec fn shares_its_title(entry: Entry, reading: [Entry]) -> Bool {
 }
 
 // This follows the button's books all the way from the text that was pasted.
-pub proof fn plain_cases_only_add_zeros(lines: [Str], reading: [Entry], catalog: Catalog) {
-  require entries.are_read_from(reading, lines)
+pub proof fn plain_cases_only_add_zeros(
+  lines: [Str],
+  heading: Heading?,
+  reading: [Entry],
+  catalog: Catalog,
+) {
+  require entries.are_read_from(reading, lines, heading)
   claim if plain_cases(reading, catalog) returns approved {
     every case in approved {
       case.0.number.shown().is_prefix_of(spelling.digits_of(case.0.written))
@@ -47,29 +53,41 @@ pub proof fn plain_cases_only_add_zeros(lines: [Str], reading: [Entry], catalog:
 }
 
 // Returns the holdings' text, with the zeros back on each number that they'd make valid.
-pub fn restore(text: Str) -> Text {
-  claim if every line in text.lines() { entries.read_line(line, 1, :holdings) returns _ } {
+pub fn restore(text: Str, heading: Heading? = none) -> Text {
+  claim if every (place, line) in numbered_lines(text) {
+    entries.read_line(line, place, :holdings, heading) returns _
+  } {
     result.bytes
-      == text.lines().map(line => mended(line, entries.read_line(line, 1, :holdings))).join("\n")
+      == numbered_lines(text)
+        .map(((place, line)) => mended(line, entries.read_line(line, place, :holdings, heading)))
+        .join("\n")
   }
 
-  text.lines().map(line => restore_line(line)).join("\n")
+  numbered_lines(text).map(((place, line)) => restore_line(line, place, heading)).join("\n")
 }
 
-fn restore_line(line: Str) -> Text {
-  claim if entries.read_line(line, 1, :holdings) returns on_line {
+fn numbered_lines(text: Str) -> List<(Size, Str)> {
+  claim result.size == text.lines().size
+  claim every at, line in text.lines() { result[at].0 == at + 1 and result[at].1 == line }
+
+  lines = text.lines()
+  List.filled_by(lines.size, at => (at + 1, lines[at]))
+}
+
+fn restore_line(line: Str, place: Size, heading: Heading?) -> Text {
+  claim if entries.read_line(line, place, :holdings, heading) returns on_line {
     result.bytes == mended(line, on_line)
   }
 
   // A line that already names its book is never changed.
-  claim if entries.read_line(line, 1, :holdings) returns on_line {
+  claim if entries.read_line(line, place, :holdings, heading) returns on_line {
     if any entry in on_line { entry.is_titled_and_intact() } { result == line }
   }
 
   // No cell is split, or merged with the next.
   claim dividers(result) == dividers(line)
 
-  on_line = entries.read_line(line, 1, :holdings)
+  on_line = entries.read_line(line, place, :holdings, heading)
   var restored = "", from: Size = 0
   for at, entry in on_line {
     invariant from <= line.size and dividers(restored) == dividers(line.bytes[..from])

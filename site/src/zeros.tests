@@ -78,3 +78,18 @@ test "a holding with no title, or no intact ISBN, is read as the reading list is
     expect Catalog(text).rows == entries.read(text)
   }
 }
+
+test "under a heading, zeros go back in a row's ISBN cells, and anywhere on any other line" {
+  text = """
+    Night,61120081,374500010
+    Title,Id,ISBN
+    141441143,61120081,"374500010"
+    Night,61120081,374500010,
+    """
+  expect restore(text, columns.heading_of(text)) == """
+    Night,0061120081,0374500010
+    Title,Id,ISBN
+    141441143,61120081,"0374500010"
+    Night,0061120081,0374500010,
+    """
+}
