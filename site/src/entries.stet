@@ -36,9 +36,8 @@ pub fn read(text: Str, source: Source = :reading_list, heading: Heading? = none)
   claim have_distinct_ids(result)
 
   var entries = read_lines(text.lines(), source, heading)
-  tie_to_list(edit entries, text)
-  tie_to_twins(edit entries)
-  number_repeats(edit entries)
+  finish_ids(edit entries, text)
+  if source is :reading_list and heading is not none { keep_former_ids(edit entries, text) }
   entries
 }
 
@@ -209,6 +208,32 @@ fn is_worse_copy(number: Number, better: Number) -> Bool {
     else => false
   }
 }
+
+fn finish_ids(edit entries: List<Entry>, text: Str) {
+  claim differ_only_in_ids(entries, old entries) and have_distinct_ids(entries)
+
+  tie_to_list(edit entries, text)
+  tie_to_twins(edit entries)
+  number_repeats(edit entries)
+}
+
+// An entry that would be there without the heading too has the id that it would have then. So a
+// decision from before columns were read still counts, and no choice of columns can move it.
+fn keep_former_ids(edit entries: List<Entry>, text: Str) {
+  proved require have_distinct_ids(entries)
+
+  claim differ_only_in_ids(entries, old entries) and have_distinct_ids(entries)
+
+  var former = read_lines(text.lines(), :reading_list, none)
+  finish_ids(edit former, text)
+  var ids = Map.of(former, entry => (place_of(entry), entry.id))
+  for edit entry in entries {
+    // A former id ends in a count, so this is never one.
+    entry.id = ids.swap_remove(place_of(entry)) else "{entry.id}\nby column"
+  }
+}
+
+fn place_of(entry: Entry) -> (Size, Size, Text) { (entry.line, entry.start, entry.number.digits()) }
 
 // A rounded number with no title could be another book on another list, so a decision about it
 // holds only for this very text.

@@ -1,3 +1,6 @@
+import ./columns { Role }
+import ./sheet_helpers { Sheet }
+
 fn outline(text: Str) -> List<Text> {
   read(text).map(entry => "{entry.line} {entry.label.title} [{entry.written}]")
 }
@@ -138,4 +141,66 @@ test "the lines above a heading, and those that don't fit it, are read as if it 
 test "a row with over fifty numbers in its ISBN cells is a list" {
   text = "Title\tISBN\nEmma\t{"0141439580 hbk ".repeat(51)}"
   expect outline_by_columns(text) == List.filled(51, Text("2  [0141439580]"))
+}
+
+test "a number that's still read has the id that its decision was saved under" {
+  (text, id) = each(
+    ("Title,ISBN\nEmma,141439580", "Emma,141439580\n141439580\n1"),
+    ("Title,ISBN\nEmma,\nEmma,", "Emma,\n2 alike\n1"),
+    ("Author,Title,ISBN\nAusten,,9.78014E+12", "Austen,,9.78014E+12\n9.78014E+12\n1"),
+    ("Id,Title,ISBN\n141439580,Emma,141439580", "141439580,Emma,141439580\n141439580\n2"),
+    ("ISBN,Shelf\n141439580,0", "141439580,0\n141439580,0\n1"),
+  )
+  expect read(text, heading: columns.heading_of(text))[0].id == id
+}
+
+test "under any choices, an id belongs to the same number in the same place" (
+  one: Sheet,
+  roles: (Role, Role, Role, Role),
+) {
+  text = one.text()
+  by_columns = read(text, heading: one.heading())
+  for entry in by_columns {
+    for former in read(text) {
+      expect (entry.id == former.id) == (place_of(entry) == place_of(former))
+    }
+
+    for other in read(text, heading: Sheet { ..one, roles }.heading()) {
+      expect entry.id != other.id or place_of(entry) == place_of(other)
+    }
+  }
+}
+
+test "switching a column between Note and Ignore changes no number and no id" (drawn: Sheet) {
+  column = each(0..4)
+  var heading = drawn.heading()
+  heading.columns = columns.choose(heading.columns, column, :note)
+  noted = read(drawn.text(), heading: heading)
+  heading.columns = columns.choose(heading.columns, column, :ignore)
+  ignored = read(drawn.text(), heading: heading)
+
+  // Only a row that has nothing else to say loses its entry.
+  kept = noted.filter(
+    entry => entry.number is not :missing or ignored.any(other => other.line == entry.line)
+  )
+  expect kept.map(entry => (entry.id, place_of(entry)))
+    == ignored.map(entry => (entry.id, place_of(entry)))
+}
+
+test "deleting a row never gives another its decision, unless they have the same digits" (
+  drawn: Sheet,
+) {
+  rows = drawn.cells()
+  longer = read(drawn.text(), heading: drawn.heading())
+  for gone in 0..rows.size {
+    for entry in read(drawn.text_of(rows[..gone] + rows[gone + 1..]), heading: drawn.heading()) {
+      own = if entry.line < gone + 2 { entry.line } else { entry.line + 1 }
+      for rival in longer {
+        expect rival.id != entry.id
+          or rival.line == own
+          or entry.number is not :rounded(_) | :missing
+        expect rival.id != entry.id or rival.number == entry.number
+      }
+    }
+  }
 }
