@@ -1,4 +1,5 @@
 import ./catalog { Catalog }
+import ./columns
 import ./entries
 import ./guesses
 import ./isbn { Isbn }
@@ -78,8 +79,9 @@ test "approving each first guess recovers every held book, whatever befell it" (
 }
 
 fn to_borrow(reading: Str, holdings: Str) -> List<Row> {
-  catalog = Catalog(holdings)
-  listing.rows(lists.sort(entries.read(reading), Map(), catalog).borrow, Map(), catalog)
+  catalog = Catalog(holdings, columns.heading_of(holdings))
+  listed = entries.read(reading, heading: columns.heading_of(reading))
+  listing.rows(lists.sort(listed, Map(), catalog).borrow, Map(), catalog)
 }
 
 // `exported` reads with the scanner, and so can't see a number that the scanner missed.
@@ -117,4 +119,16 @@ test "a title can't run as a formula" {
 test "a damaged number in full-width digits isn't exported" {
   rows = to_borrow("雪国\t9780141439587\t９７８０１４１４３９５８８", "0141439580")
   expect as_text(rows) == "978-0141439587 — 雪国 — [number left out]"
+}
+
+test "a row with no title keeps its notes, in either list" {
+  rows = to_borrow(
+    "Title,Author,ISBN\n,,0141439580\n,Austen,0141439580\nCirce,,0316556343\n,Lee,0061120081",
+    "Title,Shelf,ISBN\nEmma,FIC AUS,0141439580\n,FIC MIL,0316556343\n,FIC LEE,0061120081",
+  )
+  expect as_text(rows).lines() == [
+    "978-0141439587 — Emma — Austen — FIC AUS",
+    "978-0316556347 — Circe — FIC MIL",
+    "978-0061120084 — Lee — FIC LEE",
+  ]
 }

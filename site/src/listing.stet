@@ -32,14 +32,20 @@ pub fn rows(books: Books, decisions: Decisions, catalog: Catalog) -> List<Row> {
   books.map((book, named) => row(book, named, decisions, catalog))
 }
 
-// A book has the title of an entry that names it. If none has one, it has the library's, if any.
+// A book has the title and notes of an entry that names it. If none has a title, it has the
+// library's, if any, and the notes of one that has some.
 spec fn has_its_own_title(row: Row, named: [Entry], catalog: Catalog) -> Bool {
   if any entry in named { entry.label.title != "" } {
     row.title != "" and any entry in named {
       entry.label.title == row.title and entry.label.details == row.details
     }
   } else {
-    row.details == "" and row.title == (catalog.row_for(row.book)?.label.title else "")
+    row.title == (catalog.row_for(row.book)?.label.title else "")
+      and if row.details == "" {
+        every entry in named { entry.label.details == "" }
+      } else {
+        any entry in named { entry.label.details == row.details }
+      }
   }
 }
 
@@ -54,11 +60,12 @@ fn row(book: Isbn, named: [Entry], decisions: Decisions, catalog: Catalog) -> Ro
   claim result.book == book and has_its_own_title(result, named, catalog)
 
   own = copy named.first_where(entry => not entry.label.title.is_empty())?.label
+  noted = own else named.first_where(entry => not entry.label.details.is_empty())?.label
   held = catalog.row_for(book)?.label
   Row {
     book,
     title: own?.title else held?.title else "",
-    details: own?.details else "",
+    details: noted?.details else "",
     at_library: held.map(label => library_note(label, own)) else "",
     lines: line_numbers(named),
     is_repaired: named.any(entry => decisions.has(entry.id)),
