@@ -2,13 +2,21 @@
 import storage
 import widgets/toasts
 import ./catalog { Catalog }
-import ./entries { Entry }
+import ./columns { Columns, Heading, Role }
+import ./entries { Entry, Source }
 import ./example
 import ./listing
 import ./lists { Decision, Decisions }
 import ./zeros
 
-data Work { reading: Text, holdings: Text, decisions: Decisions = Map() }
+data Work {
+  reading: Text,
+  holdings: Text,
+  reading_columns: Columns = [],
+  holdings_columns: Columns = [],
+  decisions: Decisions = Map(),
+}
+
 data Replacement { before: Work, notice: Text }
 
 // The next Undo waits this long, so that a double click doesn't press it too.
@@ -23,14 +31,24 @@ live saved_reading =
 live saved_holdings =
   storage.slot("holdings", Text(example.holdings), on.outside_change: withdraw_undo())
 
+// These are empty until the reader makes a choice for the list's present heading.
+live saved_reading_columns =
+  storage.slot<Columns>("reading_columns", [], on.outside_change: withdraw_undo())
+
+live saved_holdings_columns =
+  storage.slot<Columns>("holdings_columns", [], on.outside_change: withdraw_undo())
+
 live saved_decisions =
   storage.slot("decisions", Map<Text, Decision>(), on.outside_change: withdraw_undo())
 
 pub live reading_text = @saved_reading.value
 pub live holdings_text = @saved_holdings.value
 
-pub live reading = entries.read(@reading_text)
-pub live holdings = Catalog(@holdings_text)
+pub live reading_heading = columns.heading_of(@reading_text, @saved_reading_columns.value)
+pub live holdings_heading = columns.heading_of(@holdings_text, @saved_holdings_columns.value)
+
+pub live reading = entries.read(@reading_text, heading: @reading_heading)
+pub live holdings = Catalog(@holdings_text, @holdings_heading)
 pub live decisions = lists.in_force(@saved_decisions.value, @reading, @holdings)
 pub live damaged = @reading.filter(entry => entry.number.intact_book() is none)
 pub live sorted = lists.sort(@reading, @decisions, @holdings)
@@ -40,11 +58,37 @@ pub live to_request = listing.rows(@sorted.request, @decisions, @holdings)
 pub fn set_reading(text: Str) {
   if is_new_work(text, @reading_text) { withdraw_undo() }
   @saved_reading.set(text)
+  forget_stale_choices()
 }
 
 pub fn set_holdings(text: Str) {
   if is_new_work(text, @holdings_text) { withdraw_undo() }
   @saved_holdings.set(text)
+  forget_stale_choices()
+}
+
+// A list's choices start afresh when its heading changes, even if that's later changed back.
+fn forget_stale_choices() {
+  if is_stale(@saved_reading_columns.value, @reading_heading) { @saved_reading_columns.set([]) }
+  if is_stale(@saved_holdings_columns.value, @holdings_heading) { @saved_holdings_columns.set([]) }
+}
+
+fn is_stale(chosen: Columns, heading: Heading?) -> Bool {
+  not chosen.is_empty() and heading?.columns != chosen
+}
+
+pub fn choose(list: Source, column: Size, role: Role) {
+  withdraw_undo()
+  match list {
+    :reading_list => {
+      heading = @reading_heading else return
+      @saved_reading_columns.set(columns.choose(heading.columns, column, role))
+    }
+    :holdings => {
+      heading = @holdings_heading else return
+      @saved_holdings_columns.set(columns.choose(heading.columns, column, role))
+    }
+  }
 }
 
 // Someone who presses Tab to reach Undo types a tab in the box that she's in.
@@ -81,7 +125,7 @@ pub fn replace_holdings(text: Str) {
 }
 
 pub fn restore_zeros_in_holdings() {
-  restored = zeros.restore(@holdings_text)
+  restored = zeros.restore(@holdings_text, @holdings_heading)
   replace_work(Work { ..current_work(), holdings: restored }, "Put the zeros back in the holdings.")
 }
 
@@ -108,11 +152,20 @@ fn withdraw_undo() {
 }
 
 fn current_work() -> Work {
-  Work { reading: @reading_text, holdings: @holdings_text, decisions: @saved_decisions.value }
+  Work {
+    reading: @reading_text,
+    holdings: @holdings_text,
+    reading_columns: @saved_reading_columns.value,
+    holdings_columns: @saved_holdings_columns.value,
+    decisions: @saved_decisions.value,
+  }
 }
 
 fn save(work: Work) {
   @saved_reading.set(work.reading)
   @saved_holdings.set(work.holdings)
+  @saved_reading_columns.set(work.reading_columns)
+  @saved_holdings_columns.set(work.holdings_columns)
   @saved_decisions.set(work.decisions)
+  forget_stale_choices()
 }

@@ -60,12 +60,12 @@ fn row(book: Isbn, named: [Entry], decisions: Decisions, catalog: Catalog) -> Ro
   claim result.book == book and has_its_own_title(result, named, catalog)
 
   own = copy named.first_where(entry => not entry.label.title.is_empty())?.label
-  noted = own else named.first_where(entry => not entry.label.details.is_empty())?.label
+  noted = named.first_where(entry => not entry.label.details.is_empty())?.label
   held = catalog.row_for(book)?.label
   Row {
     book,
     title: own?.title else held?.title else "",
-    details: noted?.details else "",
+    details: own?.details else noted?.details else "",
     at_library: held.map(label => library_note(label, own)) else "",
     lines: line_numbers(named),
     is_repaired: named.any(entry => decisions.has(entry.id)),

@@ -16,3 +16,10 @@ pub fn paste_over(tab: BrowserTab, field: Str, text: Str) {
 pub fn counts(tab: BrowserTab) -> Text { tab.texts(css(".count")).join(" ") }
 
 pub fn open_shelf(tab: BrowserTab, name: Str) { tab.click(css(".shelf.{name}")) }
+
+pub fn copy_of(tab: BrowserTab, shelf: Str) -> Text? {
+  open_shelf(tab, shelf)
+  tab.click("Copy list")
+  open_shelf(tab, "doubtful")
+  tab.copied()
+}

@@ -3,6 +3,7 @@ import icons { Icon }
 import uploads
 import extra/code_view
 import widgets/toasts
+import ./column_choices { ColumnChoices }
 import ./desk
 import ./entries { Entry }
 import ./example
@@ -25,7 +26,16 @@ pub view PasteBoxes() {
       damaged={desk.damaged}
       on.change={desk.set_reading(value)}
       on.replace={desk.replace_reading(value)}
-    />
+    >
+      if desk.reading_heading is some(heading) {
+        <ColumnChoices
+          list={:reading_list}
+          title="Reading list"
+          text={desk.reading_text}
+          heading={heading}
+        />
+      }
+    </PasteBox>
     <PasteBox
       id="holdings"
       title="Library holdings"
@@ -37,6 +47,14 @@ pub view PasteBoxes() {
       on.change={desk.set_holdings(value)}
       on.replace={desk.replace_holdings(value)}
     >
+      if desk.holdings_heading is some(heading) {
+        <ColumnChoices
+          list={:holdings}
+          title="Library holdings"
+          text={desk.holdings_text}
+          heading={heading}
+        />
+      }
       <HoldingsNotice/>
     </PasteBox>
   </div>
