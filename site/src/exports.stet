@@ -27,20 +27,18 @@ pub fn as_csv(rows: [Row]) -> Text {
 fn cells(row: Row) -> List<Text> {
   claim result.size == 4 and result[0] == isbn.printed(row.book)
   claim every at in 1..result.size { stray_numbers.has_none(result[at].char_list()) }
-  claim if stray_numbers.has_few_digits(row.title.char_list()) {
+  claim if stray_numbers.has_few_digits(row.title.char_list())
+      and not stray_numbers.has_scientific(row.title) {
     result[1].char_list() == row.title.char_list()
   }
 
   claim every at, text in [row.title, row.details, row.at_library] {
-    if stray_numbers.is_harmless(text.char_list()) {
+    if stray_numbers.is_harmless(text.char_list()) and not stray_numbers.has_scientific(text) {
       result[at + 1].char_list() == text.char_list()
     }
   }
 
-  [
-    isbn.printed(row.book),
-    stray_numbers.remove(row.title),
-    stray_numbers.remove(row.details),
-    stray_numbers.remove(row.at_library),
-  ]
+  [isbn.printed(row.book), cleared(row.title), cleared(row.details), cleared(row.at_library)]
 }
+
+fn cleared(text: Str) -> Text { stray_numbers.remove(stray_numbers.remove_scientific(text)) }

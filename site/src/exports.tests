@@ -132,3 +132,19 @@ test "a row with no title keeps its notes, in either list" {
     "978-0061120084 — Lee — FIC LEE",
   ]
 }
+
+test "a rounded ISBN in a row's title or note isn't exported, from either list" {
+  rounded = each("9.78014E+12", "9.78E+12", "9,78014e12", "1.4144E+08", "9.780141439587E+12")
+  rows = to_borrow(
+    "Title\tNotes\tISBN\nEmma {rounded}\t{rounded}\t0141439580",
+    "Title\tShelf\tNotes\tISBN\nEmma {rounded}\t823.7 E45\twas {rounded}.\t0141439580",
+  )
+  expect as_text(rows)
+    == "978-0141439587 — Emma [number left out] — [number left out] — 823.7 E45 · was [number left out]."
+}
+
+test "a row's title and notes keep their short numbers and their shelf marks" {
+  text = each("The $1,000,000 Bill", "1984", "3. Emma", "2E6", "940.5318092 WIE", "823.912 1995")
+  rows = to_borrow("Title\tNotes\tISBN\n{text}\t{text}\t0141439580", "0141439580")
+  expect as_text(rows) == "978-0141439587 — {text} — {text}"
+}

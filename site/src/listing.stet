@@ -60,7 +60,7 @@ fn row(book: Isbn, named: [Entry], decisions: Decisions, catalog: Catalog) -> Ro
   claim result.book == book and has_its_own_title(result, named, catalog)
 
   own = copy named.first_where(entry => not entry.label.title.is_empty())?.label
-  noted = named.first_where(entry => not entry.label.details.is_empty())?.label
+  noted = copy named.first_where(entry => not entry.label.details.is_empty())?.label
   held = catalog.row_for(book)?.label
   Row {
     book,

@@ -1,6 +1,7 @@
 // Takes what may be a book number out of a title or a note. `scan` only finds the shapes that it
 // knows, so a badly damaged number is left among the words, where nothing has checked it.
 import unicode
+import ./scan { Found }
 import ./shelf_mark
 import ./spelling { spaces }
 
@@ -15,6 +16,25 @@ pub fn remove(text: Str) -> Text {
   claim if is_harmless(text.char_list()) { result.char_list() == text.char_list() }
 
   Text.from_chars(remove_from(text.char_list()))
+}
+
+// A row's title and notes are whole, so they may have a number such as 9.78014E+12, which stands
+// for more digits than it shows.
+pub fn remove_scientific(text: Str) -> Text {
+  claim if not has_scientific(text) { result == text }
+
+  numbers = scan.numbers_in(text).filter(found => is_scientific_isbn(found, text))
+  if numbers.is_empty() { return text }
+  scan.parts_between(text, numbers).join(Text.from_chars(notice))
+}
+
+pub spec fn has_scientific(text: Str) -> Bool {
+  any found in scan.numbers_in(text) { is_scientific_isbn(found, text) }
+}
+
+fn is_scientific_isbn(found: Found, text: Str) -> Bool {
+  text.bytes[found.start..found.end].any(byte => byte is 'E' | 'e')
+    and fewest_digits <= found.number.digits().size <= 13
 }
 
 // Nowhere are there nine digits with nothing between them that ends a number, unless all the digits
