@@ -122,11 +122,21 @@ pub fn read_line(text: Str, line: Size, source: Source, heading: Heading?) -> Li
   claim if source is :holdings { has_no_record_ids(result) }
   claim if heading is none { result == read_free_line(text, line, source) }
 
+  // A row's entries say nothing that isn't in its title and its notes.
+  claim if sheet.read_line(text, line, heading) is :row(row) {
+    every entry in result { has_words_of(entry, row) }
+  }
+
   match sheet.read_line(text, line, heading) {
     :free => read_free_line(text, line, source)
     :passed_over => []
     :row(row) => read_row(row, text, line, source)
   }
+}
+
+spec fn has_words_of(entry: Entry, row: Row) -> Bool {
+  entry.label
+    == if row.numbers.size > 50 { label.read([]) } else { label.of_row(row.title, row.notes) }
 }
 
 fn read_free_line(text: Str, line: Size, source: Source) -> List<Entry> {
@@ -152,6 +162,18 @@ fn read_free_line(text: Str, line: Size, source: Source) -> List<Entry> {
 
 // An id says where its number stands, so that the same digits in another column have another.
 fn read_row(row: Row, text: Str, line: Size, source: Source) -> List<Entry> {
+  claim every entry in result { entry.line == line and has_words_of(entry, row) }
+  claim every entry in result {
+    (entry.number is :missing and entry.written == "" and entry.start == 0)
+      or any found in row.numbers {
+        (entry.start, entry.number) == (found.start, found.number)
+          and entry.written == text[found.start..found.end]
+      }
+  }
+
+  claim has_the_intact(result, row.numbers)
+  claim if source is :holdings { has_no_record_ids(result) }
+
   is_a_list = row.numbers.size > most_numbers_of_one_book
   words = if is_a_list { label.read([]) } else { label.of_row(row.title, row.notes) }
   if row.numbers.is_empty() {
@@ -211,6 +233,7 @@ fn is_worse_copy(number: Number, better: Number) -> Bool {
 
 fn finish_ids(edit entries: List<Entry>, text: Str) {
   claim differ_only_in_ids(entries, old entries) and have_distinct_ids(entries)
+  claim every entry in entries { ends_in_a_count(entry.id) }
 
   tie_to_list(edit entries, text)
   tie_to_twins(edit entries)
@@ -227,11 +250,27 @@ fn keep_former_ids(edit entries: List<Entry>, text: Str) {
   var former = read_lines(text.lines(), :reading_list, none)
   finish_ids(edit former, text)
   var ids = Map.of(former, entry => (place_of(entry), entry.id))
-  for edit entry in entries {
-    // A former id ends in a count, so this is never one.
-    entry.id = ids.swap_remove(place_of(entry)) else "{entry.id}\nby column"
+  spec was = entries
+  for at in 0..entries.size {
+    invariant differ_only_in_ids(entries, was) and have_distinct_ids(entries[..at])
+    invariant every later in at..entries.size { entries[later].id == was[later].id }
+    invariant every place, id in ids {
+      ends_in_a_count(id)
+        and (every other, rival in ids { other == place or rival != id })
+        and every done in 0..at { entries[done].id != id }
+    }
+
+    invariant every done in 0..at {
+      ends_in_a_count(entries[done].id)
+        or entries[done].id.bytes == was[done].id.bytes + "\nby column"
+    }
+
+    // A former id ends in a count, so a new one is never taken for it.
+    entries[at].id = ids.swap_remove(place_of(entries[at])) else "{entries[at].id}\nby column"
   }
 }
+
+spec fn ends_in_a_count(id: [u8]) -> Bool { id.size > 0 and id[id.size - 1] is '0'..='9' }
 
 fn place_of(entry: Entry) -> (Size, Size, Text) { (entry.line, entry.start, entry.number.digits()) }
 
@@ -276,6 +315,7 @@ fn has_only_its_title(entry: Entry) -> Bool {
 fn number_repeats(edit entries: List<Entry>) {
   claim differ_only_in_ids(entries, old entries)
   claim have_distinct_ids(entries)
+  claim every entry in entries { ends_in_a_count(entry.id) }
 
   spec was = entries
   var counts = Map<Text, Int>()

@@ -31,6 +31,7 @@ pub fn numbers_in(line: Str) -> List<Found> {
 
   // Digits that an exponent follows are only the start of some number, so they never name a book.
   claim every found in result { not begins_with_exponent(line.bytes[found.end..]) }
+  claim every found in result { found.start < line.size }
   claim every at in 1..result.size { result[at - 1].end <= result[at].start }
 
   var found = List<Found>(), start: Size = 0

@@ -13,9 +13,15 @@ pub data Row { numbers: List<Found>, title: Text, notes: List<Text>, is_blank: B
 
 // `line` counts from 1.
 pub fn read_line(text: Str, line: Size, heading: Heading?) -> Line {
+  claim if heading is none { result is :free }
+  claim if heading is some(above) and fits(text, line, above) { result is not :free }
+  claim if result is :row(row) {
+    heading is some(above) and fits(text, line, above) and row.is_read_from(text, above)
+  }
+
   above = heading else return :free
   if line < above.line { return :free }
-  if text.is_blank() { return :passed_over }
+  if line == above.line or text.is_blank() { return :passed_over }
   spans = cells.split(text, above.divider)
   if spans.size != above.columns.size { return :free }
   if repeats(above, text, spans) { :passed_over } else { :row(read_row(text, spans, above)) }
@@ -29,6 +35,52 @@ pub spec fn fits(text: Str, line: Size, heading: Heading) -> Bool {
 pub spec fn is_in_isbn_cell(text: Str, heading: Heading, start: Int, end: Int) -> Bool {
   any at, span in cells.split(text, heading.divider) {
     heading.columns.get(at)?.role == :isbn and span.start <= start and end <= span.end
+  }
+}
+
+pub spec fn Row.is_read_from(self, text: Str, heading: Heading) -> Bool {
+  spans = cells.split(text, heading.divider)
+  are_in_isbn_cells(@numbers, text, heading)
+    and has_all_numbers(@numbers, text, spans, heading)
+    and has_no_ignored_words(self, text, spans, heading)
+}
+
+pub spec fn are_in_isbn_cells(numbers: [Found], text: Str, heading: Heading) -> Bool {
+  every found in numbers {
+    found.is_written_in(text)
+      and shelf_mark.are_outside(text, found.start, found.end)
+      and is_in_isbn_cell(text, heading, found.start, found.end)
+  }
+}
+
+spec fn has_all_numbers(numbers: [Found], text: Str, spans: [Span], heading: Heading) -> Bool {
+  every at, span in spans {
+    if heading.columns.get(at)?.role == :isbn {
+      every found in numbers_in_cell(text[span.start..span.end], heading.divider) {
+        any own in numbers { own.number == found.number }
+      }
+    }
+  }
+}
+
+// The title is what a Title cell says. Each note is what a Note cell says, or an ISBN cell's words.
+spec fn has_no_ignored_words(row: Row, text: Str, spans: [Span], heading: Heading) -> Bool {
+  (row.title == "" or any at, span in spans {
+    heading.columns.get(at)?.role == :title and row.title == cells.text(text[span.start..span.end])
+  })
+    and every note in row.notes {
+      any at, span in spans {
+        heading.columns.get(at) is some(column)
+          and is_note_of(note, text[span.start..span.end], column.role, heading.divider)
+      }
+    }
+}
+
+spec fn is_note_of(note: Text, written: Str, role: Role, divider: Divider) -> Bool {
+  match role {
+    :note => note == cells.text(written)
+    :isbn => words_around(written, numbers_in_cell(written, divider)).has(note)
+    :title | :ignore => false
   }
 }
 
@@ -53,24 +105,37 @@ fn repeats(heading: Heading, text: Str, spans: [Span]) -> Bool {
 }
 
 fn read_row(text: Str, spans: [Span], heading: Heading) -> Row {
+  proved require spans == cells.split(text, heading.divider) and spans.size == heading.columns.size
+
+  claim result.is_read_from(text, heading)
+
   var row = Row { numbers: [], title: "", notes: [], is_blank: true }
   for at, span in spans {
+    invariant are_in_isbn_cells(row.numbers, text, heading)
+    invariant has_all_numbers(row.numbers, text, spans[..at], heading)
+    invariant has_no_ignored_words(row, text, spans, heading)
+
     role = heading.columns[at].role
     if role is :ignore { continue }
     written = text[span.start..span.end]
     said = cells.text(written)
-    if said.is_blank() { continue }
-    row.is_blank = false
-    if role is :title {
-      row.title = said
-    } else if role is :note {
-      row.notes.push(said)
-    } else {
+    if not said.is_blank() { row.is_blank = false }
+    if role is :isbn {
       numbers = numbers_in_cell(written, heading.divider)
+      prove every found in numbers {
+        shelf_mark.are_outside(text, found.start + span.start, found.end + span.start)
+      } by {
+        shelf_mark.outside_in_a_cell(text, span.start, span.end, found.start, found.end)
+      }
+
       row.numbers.append(numbers.map(found => moved(found, span.start)))
-      row.notes.append(
-        label.with_words(scan.parts_between(written, numbers).map(part => Text(part)))
-      )
+      row.notes.append(words_around(written, numbers))
+    } else if said.is_blank() {
+      continue
+    } else if role is :title {
+      row.title = said
+    } else {
+      row.notes.push(said)
     }
   }
 
@@ -79,7 +144,24 @@ fn read_row(text: Str, spans: [Span], heading: Heading) -> Row {
 
 // The scanner lets a number have any comma that's in it, if it sees that tabs divide the cells.
 fn numbers_in_cell(written: Str, divider: Divider) -> List<Found> {
-  scan.numbers_in(if divider == '\t' { "{written}\t" } else { written })
+  claim every found in result {
+    found.is_written_in(written) and shelf_mark.are_outside(written, found.start, found.end)
+  }
+
+  if divider != '\t' { return scan.numbers_in(written) }
+  tabbed = "{written}\t"
+  numbers = scan.numbers_in(tabbed)
+  prove every found in numbers { found.end <= written.size }
+  prove every found in numbers { found.is_written_in(written) }
+  prove every at in 0..written.size {
+    shelf_mark.end_of(written, at) == shelf_mark.end_of(tabbed, at)
+  }
+
+  numbers
+}
+
+fn words_around(written: Str, numbers: [Found]) -> List<Text> {
+  label.with_words(scan.parts_between(written, numbers).map(part => Text(part)))
 }
 
 fn moved(found: Found, by: Size) -> Found {

@@ -76,3 +76,13 @@ pub spec fn are_outside(line: [u8], start: Int, end: Int) -> Bool {
 
 // A spreadsheet that shows cents writes 9,780,141,439,518.00, and that number keeps its last group.
 pub fn may_end_a_number(mark: [u8]) -> Bool { mark.ends_with(".0") or mark.ends_with(".00") }
+
+// A mark has no divider in it, so one that's in a line is in one of its cells too.
+pub proof fn outside_in_a_cell(line: [u8], from: Size, to: Size, start: Size, end: Size) {
+  require from <= to <= line.size and start <= end <= to - from
+  require from == 0 or line[from - 1] is '\t' | ',' | ';'
+  require to == line.size or line[to] is '\t' | ',' | ';'
+  require are_outside(line[from..to], start, end)
+
+  claim are_outside(line, start + from, end + from)
+}
