@@ -19,6 +19,14 @@ pub fn read_line(text: Str, line: Size, heading: Heading?) -> Line {
     heading is some(above) and fits(text, line, above) and row.is_read_from(text, above)
   }
 
+  // No book's line is passed over.
+  claim if result is :passed_over {
+    heading is some(above)
+      and (line == above.line
+        or text.is_blank()
+        or (fits(text, line, above) and repeats(above, text, cells.split(text, above.divider))))
+  }
+
   above = heading else return :free
   if line < above.line { return :free }
   if line == above.line or text.is_blank() { return :passed_over }
@@ -151,6 +159,8 @@ fn numbers_in_cell(written: Str, divider: Divider) -> List<Found> {
   if divider != '\t' { return scan.numbers_in(written) }
   tabbed = "{written}\t"
   numbers = scan.numbers_in(tabbed)
+
+  // The tab is part of no number, and of no shelf mark.
   prove every found in numbers { found.end <= written.size }
   prove every found in numbers { found.is_written_in(written) }
   prove every at in 0..written.size {
