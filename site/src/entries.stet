@@ -107,7 +107,13 @@ fn read_lines(lines: [Str], source: Source, heading: Heading?) -> List<Entry> {
   claim if source is :holdings { has_no_record_ids(result) }
 
   var entries = List<Entry>()
-  for index, line in lines { entries.append(read_line(line, index + 1, source, heading)) }
+  for index, line in lines {
+    // No earlier entry is on this line, so each line's ids can be judged alone.
+    invariant every entry in entries { entry.line <= index }
+    invariant if source is :holdings { has_no_record_ids(entries) }
+
+    entries.append(read_line(line, index + 1, source, heading))
+  }
 
   entries
 }
