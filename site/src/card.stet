@@ -37,7 +37,7 @@ pub view Card(entry: Entry) {
 view Choices(entry: Entry) {
   live offered = guesses.for_entry(entry, desk.holdings)
 
-  <p>{explain.damage(entry.number)}</p>
+  <p>{explain.damage(entry.number, is_on_row: entry.is_on_row)}</p>
   if @offered.first() is some(best) {
     <Offer entry={entry} guess={best}/>
   } else {

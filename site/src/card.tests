@@ -107,6 +107,25 @@ test "a line with a shelf mark and no ISBN has no number, and nothing to approve
   expect counts(tab) == "2 0 0" and not tab.screen().contains("Approve")
 }
 
+test "a card with no number speaks of ISBN columns just when its line is a row" {
+  on_line = "There's nothing like an ISBN on this line."
+  on_row = "There's nothing like an ISBN in this row's ISBN columns."
+  explanation = css(".entry > header + p")
+  tab = open_with("Circe\n\nPiranesi,Susanna Clarke,Ann's pick", "")
+  expect tab.texts(explanation) == [on_line, on_line]
+
+  tab.type("Reading list text", "Title,Author,ISBN\n,Toni Morrison,\nNight,,")
+  expect tab.texts(explanation) == [on_row, on_row]
+
+  // The first line is above the heading, and the last has too few cells.
+  tab.type("Reading list text", "Our club\nTitle,Code,ISBN\nEmma,9780141439587,\nNight,")
+  expect tab.texts(explanation) == [on_line, on_row, on_line]
+
+  // Night keeps its card when it becomes a row.
+  tab.type("Reading list text", "Our club\nTitle,ISBN\nNight,")
+  expect tab.texts(explanation) == [on_line, on_row]
+}
+
 test "a number with points that isn't a shelf mark gets its zero back" {
   tab = open_with("Emma\t141.439.580\nEmma\t141439580.00", "")
   expect tab.texts(css(".entry header .badge")) == ["Too short", "Too short"]

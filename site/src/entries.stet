@@ -19,6 +19,7 @@ pub type Source = reading_list | holdings
 
 // The reader's decisions are filed under `id`, so it stays the same when other lines come and go.
 // `line` counts from 1, and `start` is where `written` begins in that line's bytes.
+// `is_on_row` is whether the line was read by its columns.
 pub data Entry {
   key id: Text,
   line: Size,
@@ -26,6 +27,7 @@ pub data Entry {
   written: Text,
   number: Number,
   label: Label,
+  is_on_row: Bool = false,
 }
 
 pub fn read(text: Str, source: Source = :reading_list, heading: Heading? = none) -> List<Entry> {
@@ -127,6 +129,9 @@ pub fn read_line(text: Str, line: Size, source: Source, heading: Heading?) -> Li
   claim has_the_intact_of(result, text, line, heading)
   claim if source is :holdings { has_no_record_ids(result) }
   claim if heading is none { result == read_free_line(text, line, source) }
+  claim every entry in result {
+    entry.is_on_row == (heading is some(above) and sheet.fits(text, line, above))
+  }
 
   // A row's entries say nothing that isn't in its title and its notes.
   claim if sheet.read_line(text, line, heading) is :row(row) {
@@ -184,14 +189,25 @@ fn read_row(row: Row, text: Str, line: Size, source: Source) -> List<Entry> {
   words = if is_a_list { label.read([]) } else { label.of_row(row.title, row.notes) }
   if row.numbers.is_empty() {
     if row.is_blank { return [] }
-    return [Entry { id: "{text}\n", line, start: 0, written: "", number: :missing, label: words }]
+    id = "{text}\n"
+    return [
+      Entry { id, line, start: 0, written: "", number: :missing, label: words, is_on_row: true },
+    ]
   }
 
   line_id = if is_a_list { fingerprint(text) } else { Text(text) }
   wanted(row.numbers, words, source).map(found => {
     written = text[found.start..found.end]
     id = "{line_id}\n{written} at {found.start}"
-    Entry { id, line, start: found.start, written, number: found.number, label: words }
+    Entry {
+      id,
+      line,
+      start: found.start,
+      written,
+      number: found.number,
+      label: words,
+      is_on_row: true,
+    }
   })
 }
 

@@ -30,7 +30,7 @@ pub table damage_name(number: Number) -> Str {
   :missing          => "No number"
 }
 
-pub fn damage(number: Number) -> Text {
+pub fn damage(number: Number, is_on_row: Bool = false) -> Text {
   match number {
     :intact(_, _) => "This number is valid as it stands."
     :lost_zeros(digits, _) =>
@@ -39,6 +39,7 @@ pub fn damage(number: Number) -> Text {
     :wrong_prefix(_) => "A book's thirteen digits begin with 978 or 979, and these don't."
     :wrong_length(digits) => "It has {digits.size} digits, and an ISBN has 10 or 13."
     :rounded(rounded) => "Rounding took the last {rounded.lost.with_noun("digit", "digits")}, and zeros are no substitute."
+    :missing if is_on_row => "There's nothing like an ISBN in this row's ISBN columns."
     :missing => "There's nothing like an ISBN on this line."
   }
 }
