@@ -1,6 +1,9 @@
-// The finished lists, as they leave the page.
+// The three lists, as they leave the page.
 import csv
+import ./entries { Entry }
+import ./explain
 import ./isbn
+import ./label { Label }
 import ./listing { Row }
 import ./stray_numbers
 
@@ -39,6 +42,37 @@ fn cells(row: Row) -> List<Text> {
   }
 
   [isbn.printed(row.book), cleared(row.title), cleared(row.details), cleared(row.at_library)]
+}
+
+// Returns a line for each entry that needs another look, to paste into a message to the club.
+pub fn doubtful_as_text(doubtful: [Entry]) -> Text { doubtful.map(doubtful_line).join("\n") }
+
+fn doubtful_line(entry: Entry) -> Text {
+  claim result.starts_with("Line {entry.line} — ")
+  claim result.ends_with(" — {explain.damage_name(entry.number)}")
+
+  words = doubtful_words(entry.label).filter(part => not part.is_blank())
+  "Line {entry.line}{words.map(part => " — {part}").join("")} — {explain.damage_name(entry.number)}"
+}
+
+// A card shows its damaged number after these, but only a valid number may leave the page.
+fn doubtful_words(label: Label) -> List<Text> {
+  claim result.size == 2 and every part in result { stray_numbers.has_none(part.char_list()) }
+  claim every at, text in [label.title, label.details] {
+    if stray_numbers.is_harmless(text.char_list()) and not stray_numbers.has_scientific(text) {
+      result[at].char_list() == text.char_list()
+    }
+  }
+
+  [cleared(label.title), cleared(label.details)]
+}
+
+// Nobody can take a damaged number from the copy, since nothing in a line depends on its digits.
+pub proof fn a_damaged_number_stays_on_its_card(entry: Entry, other: Entry) {
+  require entry.line == other.line and entry.label == other.label
+  require explain.damage_name(entry.number) == explain.damage_name(other.number)
+
+  claim doubtful_line(entry) == doubtful_line(other)
 }
 
 fn cleared(text: Str) -> Text { stray_numbers.remove(stray_numbers.remove_scientific(text)) }

@@ -148,3 +148,76 @@ test "a row's title and notes keep their short numbers and their shelf marks" {
   rows = to_borrow("Title\tNotes\tISBN\n{text}\t{text}\t0141439580", "0141439580")
   expect as_text(rows) == "978-0141439587 — {text} — {text}"
 }
+
+fn to_look_at(reading: Str) -> List<Text> {
+  listed = entries.read(reading, heading: columns.heading_of(reading))
+  doubtful_as_text(lists.sort(listed, Map(), Catalog("")).doubtful).lines().map(line => Text(line))
+}
+
+test "an entry that needs another look is copied with its label, and without its number" {
+  reading = """
+    Title,Author,ISBN
+    Jane Eyre,Charlotte Brontë,9.78014E+12
+    Emma,,9780140000000
+    Mockingbird,Harper Lee,61120081
+    Pachinko,Min Jin Lee,9781455563937
+    ,Madeline Miller,9780316565347
+    Dune,,4006381333931
+    ,,978014139587
+    Beloved,Toni Morrison,
+    """
+  expect to_look_at(reading) == [
+    "Line 2 — Jane Eyre — Charlotte Brontë — Rounded",
+    "Line 3 — Emma — Rounded",
+    "Line 4 — Mockingbird — Harper Lee — Too short",
+    "Line 6 — Madeline Miller — Fails its check",
+    "Line 7 — Dune — Not an ISBN",
+    "Line 8 — Wrong length",
+    "Line 9 — Beloved — Toni Morrison — No number",
+  ]
+}
+
+test "two entries of one line are both copied, even if they read the same" {
+  expect to_look_at("9.78014E+12 9780141439587 9.78033E+12 141439580")
+    == ["Line 1 — Rounded", "Line 1 — Rounded", "Line 1 — Too short"]
+}
+
+test "a stray number in a doubtful entry's title or notes isn't copied" {
+  stray = each("9780141439588", "9.78014E+12", "978.0.14.143958.8", "0 14 14395 0")
+  expect to_look_at("Title\tNotes\tISBN\nEmma {stray}\t{stray}\t")
+    == ["Line 2 — Emma [number left out] — [number left out] — No number"]
+  expect to_look_at("Emma\t978.0.14.143958.8") == ["Line 1 — Emma — [number left out] — No number"]
+}
+
+test "a doubtful entry keeps its short numbers and its shelf mark, and loses its ignored cells" {
+  text = each("The $1,000,000 Bill", "1984", "2027-01-08", "940.5318092 WIE", "823.912 1995")
+  expect to_look_at("Title\tPhone\tNotes\tISBN\n{text}\tAnn, 555-0105\t{text}\t")
+    == ["Line 2 — {text} — {text} — No number"]
+}
+
+test "the copy has a line for each damaged entry that isn't decided, in order, and no number" (
+  picks: List<(u8, Form)>,
+) {
+  listed = entries.read(pasted(picks))
+  var decisions: Decisions = Map(), expected = List<Text>()
+  for at, (pick, form) in picks {
+    if form is :thirteen | :ten | :hyphens { continue }
+    id = listed.first_where(entry => entry.line == at + 1)?.id else panic("it has a number")
+    match pick / 4 % 6 {
+      0 => decisions[id] = :approved(books[0])
+      1 => decisions[id] = :typed(books[1])
+      2 => decisions[id] = :set_aside
+      else => expected.push("Line {at + 1} — Book {pick % 4}")
+    }
+  }
+
+  copied = doubtful_as_text(lists.sort(listed, decisions, Catalog("")).doubtful)
+  expect copied.lines().map(line => Text(line.split_text(" — ")[..2].join(" — "))) == expected
+  expect scan.numbers_in(copied).is_empty()
+}
+
+test "whatever an entry's words are, it takes one line of the copy" (title: Text, notes: Text) {
+  reading = each("", "Title\tNotes\tISBN\n") + "{title}\t{notes}\t141439580\n{notes}"
+  listed = entries.read(reading, heading: columns.heading_of(reading))
+  expect to_look_at(reading).size == listed.count(entry => entry.number is not :intact(_, _))
+}
