@@ -1,6 +1,9 @@
 // The entries that need another look.
+import icons { Icon }
+import widgets/toasts
 import ./card { Card }
 import ./desk
+import ./exports
 import ./zeros
 
 const cards_at_a_time = 20
@@ -13,7 +16,9 @@ pub view Review() {
   <section class="stack">
     <header class="panel-header">
       <hgroup><h2>"Entries that need another look"</h2><Progress/></hgroup>
-      <ApproveZeros/>
+      if not desk.sorted.doubtful.is_empty() {
+        <div class="row"><ApproveZeros/><CopyList/></div>
+      }
     </header>
     if desk.reading.is_empty() {
       <p class="empty">"Paste a reading list above, and any damaged numbers will turn up here."</p>
@@ -42,6 +47,24 @@ view ApproveZeros() {
   if @cases.size > 1 {
     <button on.click={approve_all()}>"Approve the {@cases.size} that lost leading zeros"</button>
   }
+}
+
+view CopyList() {
+  // Both lists and every decision are kept in storage, so copying can change none of them.
+  claim never uses Storage
+
+  action copy_list() {
+    skip if running
+
+    count = desk.sorted.doubtful.size.with_noun("entry", "entries")
+    if await Clipboard.write(exports.doubtful_as_text(desk.sorted.doubtful)) {
+      toasts.show("Copied {count}.", kind: :success)
+    } else {
+      toasts.show("This browser wouldn't copy the list.", kind: :error)
+    }
+  }
+
+  <button class="primary" on.click={copy_list()}><Icon name={icons.clipboard}/>"Copy list"</button>
 }
 
 view Progress() {
