@@ -176,7 +176,12 @@ test "a list with no heading has no choices" {
 test "the example has choices, and is read as it is without its headings" {
   tab = open_tab("/")
   expect [roles(tab), roles(tab, "Library holdings")] == ["title note isbn", "title note isbn"]
-  by_columns = (tab.texts(css(".entry")), copy_of(tab, "borrow"), copy_of(tab, "request"))
+
+  // The only difference is where the card with no number says that it looked.
+  expect tab.is_visible("There's nothing like an ISBN in this row's ISBN columns.")
+  cards = tab.texts(css(".entry"))
+    .map(card => card.replace("in this row's ISBN columns.", "on this line."))
+  by_columns = (cards, copy_of(tab, "borrow"), copy_of(tab, "request"))
   paste_over(tab, "Reading list text", example.reading.replace("Title,Author,ISBN", ""))
   paste_over(tab, "Library holdings text", example.holdings.replace("Title,Shelf,ISBN", ""))
   expect tab.count(css(".choices")) == 0
