@@ -82,3 +82,80 @@ README.md says that the owner has accepted these, and they still happen. `038547
 and the phone number in `Emma,9780141439587,4155550105` each request a book with no warning. Putting
 zeros back on the holding `Emma,61120081` makes To Kill a Mockingbird held. A row with one cell too
 many exports its ignored cells, such as an e-mail address, though the page warns that it doesn't fit.
+
+## 2027-01-08, of f17048c
+
+A second review of the same code, in the built page in Chromium, where the first didn't look. I tried
+adding to a list after the page had rewritten it, real keys and pastes, typing into 8,000 holdings,
+Ctrl+Z, stray marks inside a number, cells with line breaks, a Goodreads export, the page's own CSV
+opened again, empty, cut and UTF-16 files, the tables' pages while the lists change, full storage with
+a second tab, and many holdings with one title. In 120 generated pairs of lists of odd characters,
+nothing panicked, each copy had as many lines as its shelf, every listed number passed its check, and
+no book was on both lists. The five bugs above aren't repeated here.
+
+### Bugs, worst first
+
+1. **Ten digits of a thirteen-digit number are taken for another book, with no approval.**
+   - Input: the reading list is `979- 8886451016`, with a space after its hyphen. The holdings are
+     `9798886451016`.
+   - Right: 979-8886451016 is to borrow, as it is for `979 8886451016`, or else the line gets a card.
+     All thirteen digits are there, and are valid.
+   - Seen: 978-8886451017, which nobody listed, is requested with no card or warning. So it is with
+     `979 - 8886451016` and `979—8886451016`, and the first form is accepted when it's typed on a
+     card. In the holdings, it isn't reported, and the held book is requested. The first ten digits
+     can be taken too: `978-1-940301 12-9` requests `978-9781940309 — 12-9`, though 9781940301129 is
+     held. The ten have to pass the old check, as one in eleven does. Unlike the first review's bug 1,
+     this drops digits, and joins none.
+
+2. **Putting zeros back deletes the holdings' last line break, so that the next paste loses two books.**
+   - Input: the reading list is `9780374500016`, then `9780316556347`. The holdings are
+     `9780141439587`, then `374500010`, and end in a line break, as cells copied from a spreadsheet do.
+     Press "Put leading zeros back on 1 number", and paste `9780316556347` at the end of the box.
+   - Right: both books are to borrow, as they are if she pastes first and presses afterwards. The
+     button should change nothing but the number.
+   - Seen: the last line is `03745000109780316556347`. Both held books are requested, and there's no
+     warning of a damaged number. With titles, the lines run together as
+     `Night,0374500010Circe,9780316556347`, and Circe's row says `Night · Circe` at the library.
+
+3. **The page freezes for minutes when many lines begin with the same cell.**
+   - Input: neither list has a heading, and both begin with a genre. The holdings are 20,000 lines such
+     as `Fiction,Novel number 7,` and a valid ISBN-13, each with its own title and number. The reading
+     list is the first 20 of them, with their numbers rounded to the form `9.78014E+12`.
+   - Right: a few seconds, as README.md says of 20,000 holdings. Without `Fiction,` the paste takes
+     0.5 s, an approval 0.2 s and a reload 2 s.
+   - Seen: the paste takes 72 s, and one approval 32 s. The lists are saved, so a reload is no way out,
+     and took 193 s. The paste takes 1.2 s with 2,000 holdings, and 5 s with 5,000.
+
+4. **A list that's pasted over the selected example stays selected, and the next paste erases it.**
+   - Input: on a first visit, click in the holdings, press Ctrl+A, and paste four lines of ISBNs. Then
+     paste a fifth, as when a catalog is copied a page at a time.
+   - Right: five books. That's what she gets if she leaves out Ctrl+A, or does just the same over a
+     list of her own.
+   - Seen: only the fifth is left, and the page's Undo is gone. The four were highlighted before they
+     went, and Ctrl+Z brings them back if she notices.
+
+### For the owner to decide
+
+These follow README.md, or it doesn't say, but they could hurt a reader.
+
+- **A quoted cell with a line break,** as a spreadsheet writes one, is read as two lines. Under
+  `Title,ISBN,Review`, the row `Emma,9780141439587,"Loved it.` then
+  `Better than Circe, 0316556343, by far"` requests Circe from an ignored cell, with no warning. Where
+  the second line doesn't fit the heading, the page says so, but a holding's summary can still make a
+  book held, and an ignored e-mail address gets a card.
+- **The button for zeros approves a guess that's badged "Different title".** With Emma and To Kill a
+  Mockingbird both held, and a second short number to bring up the button, `Emma,61120081` is approved
+  as the Mockingbird, though its card offers Emma too. Should that count as a plain case?
+- **"Borrow that instead" outlasts the holdings.** Take 9780141439471 in place of
+  `Frankenstein,9780486282114`, and open new holdings that have only her own edition. The other is now
+  to request, and nothing is to borrow. The page says what she chose, but not that hers is held.
+- **Holdings that were too large to save give way to the old ones on a reload.** The page says once that
+  it couldn't save. After the reload, nothing says that these aren't the holdings that she opened.
+- **Books in one sentence all get the first one's title.** `Emma (9780141439587), Circe (9780316556347)`
+  requests Circe's number as "Emma", and offers the library's Emma in its place.
+- **A book's line can be taken for the heading.** `Dewey,Vicki Myron,ISBN?` gets no card, and the lines
+  below it lose their titles.
+- **A shelf such as `E5` after an intact ISBN is read as its exponent,** if the line has nothing else.
+  The holding `9780141439587,E5` is called damaged, and `0141439580,E2` gets a "Rounded" card.
+- **Placeholders and music numbers count as books.** `9999999999`, `1111111111` and the ISMN
+  `9790260000438` are requested with no card.
