@@ -32,3 +32,11 @@ test "a half-typed number stays with its own card when the list changes" {
   tab.paste("Reading list text", "Circe\n")
   expect (tab.value("Number for Circe"), tab.value("Number for Emma")) == ("", "01414")
 }
+
+test "a typed number with a stray space is still its own book" {
+  tab = open_with("Emma", "9798886451016\n9781940301129")
+  tab.type("Number for Emma", "979- 8886451016")
+  tab.click("Use this number for Emma")
+  expect tab.texts(css(".fate")) == ["979-8886451016 is on your borrowing list."]
+  expect counts(tab) == "0 1 0"
+}

@@ -1,5 +1,5 @@
 import test_tabs { css, open_tab }
-import ./page_helpers { counts, open_with, paste_over }
+import ./page_helpers { copy_of, counts, open_with, paste_over }
 import ./isbn
 
 with test_tabs
@@ -106,4 +106,32 @@ test "a short number may be a damaged ISBN on a holding with no title, and on th
   tab.click("Approve the 2 that lost leading zeros")
   expect tab.texts(css(".source"))[0] == "Line 1 · 61120081"
   expect tab.texts(css(".doubtful .spine")) == ["Emma"] and counts(tab) == "1 1 2"
+}
+
+test "a volume's number doesn't join the ISBN after it" {
+  tab = open_with("", "097522980X")
+  for (reading, copied) in [
+    ("Dune 3 0-9752298-0-X", "978-0975229804 — Dune 3"),
+    ("Volume 2 0-9752298-0-X", "978-0975229804 — Volume 2"),
+    ("0 9752298 0 X", "978-0975229804"),
+    ("Title,ISBN\nDune,vol. 3 0-9752298-0-X", "978-0975229804 — Dune — vol. 3"),
+  ] {
+    paste_over(tab, "Reading list text", reading)
+    expect counts(tab) == "0 1 0" and copy_of(tab, "borrow") == Text(copied)
+  }
+}
+
+test "stray spaces and dashes in an ISBN don't make it another book, in either list" {
+  plain = "9798886451016\n9781940301129"
+  marked = "979- 8886451016\n979 - 8886451016\n979—8886451016\n978-1-940301 12-9"
+  (reading, holdings) = each((marked, plain), (plain, marked))
+  tab = open_with(reading, holdings)
+  expect counts(tab) == "0 2 0" and copy_of(tab, "borrow") == "979-8886451016\n978-1940301129"
+}
+
+test "thirteen digits that fail their check are damaged, even if ten of them would pass" {
+  number = each("979 0141439580", "979- 0141439580")
+  tab = open_with(number, number)
+  expect counts(tab) == "1 0 0" and tab.texts(css(".entry header .badge")) == ["Fails its check"]
+  expect tab.is_visible("The number on line 1 is damaged, and doesn't count as held.")
 }
