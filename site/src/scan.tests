@@ -1,3 +1,5 @@
+import ./isbn { Isbn }
+
 fn digits_in(line: Str) -> List<Text> { numbers_in(line).map(found => found.number.digits()) }
 
 test "a thirteen-digit number is found however it's written" {
@@ -209,6 +211,105 @@ test "however its point and exponent are written, a rounded number names no book
           expect found.number is :rounded(_)
         }
       }
+    }
+  }
+}
+
+type Serial = Int where 0 <= it <= 999_999_999
+type Few = List<u8> where it.size <= 4
+
+fn book_of(prefix: Str, serial: Serial) -> Text {
+  List
+    .filled_by(10, check => "{prefix}{serial.zero_pad(9)}{check}")
+    .filter(isbn.is_valid_thirteen)[0]
+}
+
+const stray_marks: List<Text> = [
+  " ", "-", "- ", " -", " - ", "  ", "--", "—", " — ", "\u{2013}", "\u{2015}", "\u{a0}", "\u{2003}",
+  "\u{ad}", "\u{ff0d}", "\u{2011}\u{202f}",
+]
+
+// Each bit of `places` says whether there's a mark before one of the digits.
+fn with_marks(digits: Str, places: u16, picks: Few) -> Text {
+  var written: Text = digits[..1]
+  for at in 1..digits.size {
+    if Int(places) / 2.pow(at - 1) % 2 == 1 {
+      written += stray_marks[Int(picks.get(at % 4) else 0) % stray_marks.size]
+    }
+
+    written += digits[at..at + 1]
+  }
+
+  written
+}
+
+fn written_in(line: Str) -> List<Text> {
+  numbers_in(line).map(found => Text(line[found.start..found.end]))
+}
+
+test "thirteen digits from 978 or 979 are one number, whatever spaces and dashes are among them" (
+  serial: Serial,
+  places: u16,
+  picks: Few,
+) {
+  for check in 0..10 {
+    digits = "{each("978", "979")}{serial.zero_pad(9)}{check}"
+    written = with_marks(digits, places, picks)
+    for line in [written, "Emma {written} (pbk)", "Emma,{written},5", "5\t{written}\t5"] {
+      expect written_in(line) == [written]
+    }
+
+    if not digits.ends_with("0000") {
+      expect digits_in(written) == [digits] and typed_number(written).digits() == digits
+    }
+  }
+}
+
+// Returns every way to write up to three short numbers, such as a volume, a year and some pages.
+fn leading_numbers(digits: Serial) -> List<Text> {
+  numbers = List.filled_by(7, size => Text(digits.zero_pad(9)[9 - size..]))
+  numbers.flat_map(first => numbers[..5].flat_map(second => numbers[1..4].flat_map(third => [
+    Text("{first} {second} {third}".trim()),
+    Text("{first}-{second} {third}".trim()),
+  ])))
+}
+
+test "a valid ISBN with no space in it is read whole, whatever digits stand before it" (
+  serial: Serial,
+  before: Serial,
+) {
+  book = book_of("978", serial)
+  ten = isbn.ten_digit_form(Isbn(book)) else panic("it begins with 978")
+  written = each(
+    ten,
+    "{ten[..1]}-{ten[1..8]}-{ten[8..9]}-{ten[9..]}",
+    "{ten[..1]}-{ten[1..4]}-{ten[4..9]}-{ten[9..]}",
+    book,
+    "978-{book[3..4]}-{book[4..7]}-{book[7..12]}-{book[12..]}",
+    "9.{book[1..]}E+12",
+  )
+  for leading in leading_numbers(before) {
+    // After 978 or 979, ten digits are part of thirteen.
+    if leading.replace(" ", "").replace("-", "").last_bytes(3) is "978" | "979" { continue }
+    if not book.ends_with("000") and not ten.ends_with("000") {
+      expect written_in("Dune {leading} {written}").last() == written
+    }
+  }
+}
+
+test "no number before a valid ISBN-13 takes any of its digits, however they're spaced" (
+  serial: Serial,
+  before: Serial,
+  places: u16,
+  picks: Few,
+) {
+  book = book_of(each("978", "979"), serial)
+  written = with_marks(book, places, picks)
+  for leading in leading_numbers(before) {
+    // With a 978 or 979 of their own, the digits before it may begin a thirteen too.
+    if leading.replace(" ", "").replace("-", "").contains("97") { continue }
+    if not book.ends_with("0000") {
+      expect written_in("Dune {leading} {written}").last() == written
     }
   }
 }
