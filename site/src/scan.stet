@@ -2,7 +2,9 @@
 import ./isbn
 import ./number { Number }
 import ./shelf_mark
-import ./spelling { always_ends_cell, begins_with_exponent, digits_of, hyphens, spaces, spells }
+import ./spelling {
+  always_ends_cell, begins_with_exponent, blanks, dashes, digits_of, gaps, hyphens, spaces, spells,
+}
 
 // An old ISBN begins with three zeros at most, and a barcode scanner adds five digits to a new one.
 const fewest_digits = 7
@@ -42,7 +44,7 @@ pub fn numbers_in(line: Str) -> List<Found> {
 
     if not line[start].is_digit() {
       start += 1
-    } else if read_in_cell(line, start) is some(next) {
+    } else if read_up_to_rival(line, start) is some(next) {
       start = next.end
       found.push(next)
     } else {
@@ -70,7 +72,7 @@ pub fn parts_between(text: Str, numbers: [Found]) -> List<Str> {
 pub fn typed_number(text: Str) -> Number {
   [found] = numbers_in(text) else return :missing
   written = text[found.start..found.end]
-  if found.number is :rounded(_) and hyphens.any(hyphen => written.contains(hyphen)) {
+  if found.number is :rounded(_) and has_any(written, dashes) {
     number.at_face_value(Text.from_chars(written.char_list().filter(c => c.is_digit())))
   } else {
     found.number
@@ -90,16 +92,103 @@ pub spec fn Found.keeps_to_its_csv_cell(self, line: [u8]) -> Bool {
     or every at in @start..@end { line.get(at) != ',' }
 }
 
-// A comma may be a decimal point, or group the thousands, or end a CSV file's cell.
-fn read_in_cell(line: Str, start: Size) -> Found? {
-  claim if result is some(found) {
-    found.start == start and found.is_written_in(line) and found.keeps_to_its_csv_cell(line)
+spec fn Found.is_read_at(self, line: Str, start: Size) -> Bool {
+  @start == start
+    and @is_written_in(line)
+    and @keeps_to_its_csv_cell(line)
+    and shelf_mark.are_outside(line, start, @end)
+    and not begins_with_exponent(line.bytes[@end..])
+}
+
+// A number stops short of any ISBN that has a better right to its last digits. So the 3 of
+// "Dune 3 0-9752298-0-X" begins none.
+fn read_up_to_rival(line: Str, start: Size) -> Found? {
+  claim if result is some(found) { found.is_read_at(line, start) }
+
+  found = try read_at(line, start)
+  for at in start + 1..found.end {
+    if line[at].is_digit() and not line[at - 1].is_digit() and has_rival_at(found, line, at) {
+      return read_in_cell(line, start, at)
+    }
   }
 
-  found = read_between(line, start, line.size) else {
+  found
+}
+
+// `at` is where one of the number's later groups of digits begins.
+fn has_rival_at(found: Found, line: Str, at: Size) -> Bool {
+  before = line[..at]
+  is_after_hyphen = hyphens.any(hyphen => before.ends_with(hyphen))
+  if is_after_hyphen and line[at] != '9' { return false }
+  if not gaps.any(gap => before.ends_with(gap)) { return false }
+  rival = read_at(line, at) else return false
+  shared = line.bytes[at..found.end].count(byte => letter_or_digit.has(byte))
+  left_over = rival.number.digits().size - shared
+
+  // What was left of the thirteen would be taken for an old ISBN.
+  if rival.is_thirteen() and left_over >= 10 and not (found.is_thirteen() and found.is_intact()) {
+    return true
+  }
+
+  if is_after_hyphen or not rival.is_intact() { return false }
+
+  // A valid ISBN after a space is read whole, unless all of it is part of thirteen digits. If it's
+  // an old one with spaces of its own, it may as well be this number's end and a count of copies.
+  is_unspaced = not has_any(line[at..rival.end], blanks)
+  if found.is_thirteen() {
+    is_unspaced and left_over > 0
+  } else {
+    is_unspaced or rival.is_thirteen()
+  }
+}
+
+fn Found.is_intact(self) -> Bool { @number is :intact(_, _) }
+
+fn Found.is_thirteen(self) -> Bool { is_thirteen(@number.digits()) }
+
+fn is_thirteen(digits: Str) -> Bool { digits.size == 13 and isbn.has_book_prefix(digits) }
+
+// Thirteen digits that begin with 978 or 979 are one number, so that no ten of them pass for an old
+// ISBN. Eleven or twelve never would, and aren't completed by the start of "8 copies" or "5.99".
+fn read_at(line: Str, start: Size) -> Found? {
+  claim if result is some(found) { found.is_read_at(line, start) }
+
+  usual = read_in_cell(line, start, line.size)
+  size = usual?.number.digits().size else 0
+  if size >= 13 { return usual }
+  thirteen = read_thirteen(line, start) else return usual
+  if size > 10 and leads_on(line[thirteen.end..]) { usual } else { thirteen }
+}
+
+fn leads_on(after: Str) -> Bool {
+  shelf_mark.goes_on(after) or (strip_any(after, spaces) else "").bytes.skip(0, letter_or_digit) > 0
+}
+
+// Reads "979 - 8886451016", or "978-1-940301 12-9".
+fn read_thirteen(line: Str, start: Size) -> Found? {
+  claim if result is some(found) { found.is_read_at(line, start) }
+
+  if line[start] != '9' { return none }
+  (digits, rest) = cut_thirteen(line[start..])
+  end = line.size - rest.size
+  if not is_thirteen(digits) or begins_with_exponent(rest) { return none }
+
+  // These may reach over a " - " into the next cell, so even "518.0" is a shelf mark here.
+  if shelf_mark.overlaps(line, start, end) or shelf_mark.end_of(line, end - 3) is not none {
+    return none
+  }
+
+  Found { start, end, number: number.from_digits(digits, has_any(line[start..end], dashes)) }
+}
+
+// A comma may be a decimal point, or group the thousands, or end a CSV file's cell.
+fn read_in_cell(line: Str, start: Size, limit: Size) -> Found? {
+  claim if result is some(found) { found.is_read_at(line, start) }
+
+  found = read_between(line, start, limit) else {
     // With the next cells taken for more thousands, "9.780.141.439.518" may have been too long, or
     // have run into a shelf mark.
-    end = line.bytes.skip(start, digit_or_point)
+    end = line.bytes[..limit].skip(start, digit_or_point)
     return if line.bytes.get(end) == ',' { read_between(line, start, end) } else { none }
   }
 
@@ -132,8 +221,7 @@ fn owns_its_commas(found: Found, line: Str) -> Bool {
   closes_cell = after.is_blank() or cell_edges.any(edge => after.starts_with(edge))
 
   // Only the digits tell "Emma 9,78014E+12" from the two cells of "Volume 5,1E+13".
-  digits = found.number.digits()
-  (opens_cell and closes_cell) or (digits.size == 13 and isbn.has_book_prefix(digits))
+  (opens_cell and closes_cell) or found.is_thirteen()
 }
 
 // Each reader returns the number that the text begins with, and the text that follows it.
@@ -241,7 +329,7 @@ fn cut_digits(text: Str) -> (Str, Str) {
 
 // An X after the digits is a check digit, unless it begins a word.
 fn cut_group(text: Str) -> (Text, Str) {
-  claim passes_over(text, result.0, result.1)
+  claim passes_over(text, result.0, result.1) and passes_no_comma(text, result.1)
 
   (digits, rest) = cut_digits(text)
   after_x = strip_any(rest, ["X", "x"]) else return (digits, rest)
@@ -256,6 +344,30 @@ fn skip_empty_fraction(text: Str) -> Str {
   (fraction, rest) = cut_digits(strip_mark(text, points) else "")
   if fraction is "0" | "00" and strip_mark(rest, hyphens) is none { rest } else { text }
 }
+
+// Takes whole groups and the gaps between them, until there are thirteen digits or more.
+fn cut_thirteen(text: Str) -> (Text, Str) {
+  claim passes_over(text, result.0, result.1) and passes_no_comma(text, result.1)
+
+  var digits = "", rest = text
+  while digits.size < 13 {
+    invariant passes_over(text, digits, rest) and passes_no_comma(text, rest)
+
+    if strip_mark(rest, gaps) is some(after_gap) {
+      rest = after_gap
+      continue
+    }
+
+    (group, after_group) = cut_group(rest)
+    digits += group
+    rest = after_group
+    if group.is_empty() or group.ends_with("X") { break }
+  }
+
+  (digits, rest)
+}
+
+fn has_any(text: Str, marks: [Text]) -> Bool { marks.any(mark => text.contains(mark)) }
 
 fn strip_mark(text: Str, marks: [Text]) -> Str? {
   proved require every mark in marks {
@@ -291,6 +403,12 @@ spec fn passes_over(text: [u8], digits: [u8], rest: [u8]) -> Bool {
     and text[end..] == rest
     and digits_of(text[..end]) == digits
     and not text[..end].any(always_ends_cell)
+}
+
+spec fn passes_no_comma(text: [u8], rest: [u8]) -> Bool {
+  rest.size <= text.size
+    and text[text.size - rest.size..] == rest
+    and every at in 0..text.size - rest.size { text[at] != ',' }
 }
 
 proof fn passes_over_both(text: [u8], first: [u8], middle: [u8], second: [u8], rest: [u8]) {

@@ -1,4 +1,5 @@
 import ./isbn { Isbn }
+import ./line_helpers { joins_thirteen }
 
 fn digits_in(line: Str) -> List<Text> { numbers_in(line).map(found => found.number.digits()) }
 
@@ -74,6 +75,7 @@ test "a row has just the numbers that its cells have on their own" {
     for second in cells {
       for third in cells {
         row = ["Emma", first, second, third]
+        if divider == " - " and joins_thirteen(row.join(divider)) { continue }
         expect digits_in(row.join(divider)) == row.flat_map(cell => digits_in(cell))
       }
     }
@@ -154,6 +156,7 @@ test "zeros that a spreadsheet put back count as lost digits" {
 test "a typed number keeps its last zeros only if it has hyphens of its own" {
   hyphenated = each("978-0-33-000000-0", "ISBN-13: 978\u{2011}0330000000", "978-0 33 000000 0")
   expect typed_number(hyphenated).intact_book() == "9780330000000"
+  expect typed_number("978—0330000000").intact_book() == "9780330000000"
   expect typed_number("978-0-14-000000-0") == :bad_check("9780140000000")
   for typed in ["ISBN-13: 9780330000000", "978 0 33 000000 0", "ISBN-13 9.78033E+12", "385476000"] {
     expect typed_number(typed) is :rounded(_)
@@ -215,6 +218,34 @@ test "however its point and exponent are written, a rounded number names no book
   }
 }
 
+test "ten digits are an old ISBN unless whole groups make them thirteen from 978 or 979" {
+  (line, expected) = each(
+    ("Emma 1979 0141439580", "0141439580"),
+    ("Emma 940.979 - 0141439580", "0141439580"),
+    ("Emma,979,0141439580", "0141439580"),
+    ("9781940301 1292", "9781940301"),
+    ("9781940301 - 129.0", "9781940301"),
+    ("0-9787654-3-5 2003", "0978765435"),
+    ("9781940301 978-0-14-143958-7", "9781940301 9780141439587"),
+    ("9781940301—978 0 14 143958 7", "9781940301 9780141439587"),
+    ("9781940301 129 pages", "9781940301129"),
+    ("979 0-14-143958-0", "9790141439580"),
+    ("979 0-9752298-0-X", "979097522980X"),
+    ("979- 0 9752298 0 X", "979097522980X"),
+    ("979 8886451016.00", "9798886451016"),
+    ("979- 8886451016.2003", "9798886451016"),
+    ("0141439580-979-8886451016", "0141439580 9798886451016"),
+  )
+  expect digits_in(line).join(" ") == expected
+}
+
+test "twelve digits take nothing from a price, or from the next ISBN" {
+  expect digits_in("978014143951 8.99") == ["978014143951"]
+  next = each("0-14-143958-0", "0 14 143958 0")
+  expect digits_in("978014143951 - {next}") == ["978014143951", "0141439580"]
+  expect digits_in("978 0 14 143951 0-14-143958-0") == ["978014143951", "0141439580"]
+}
+
 type Serial = Int where 0 <= it <= 999_999_999
 type Few = List<u8> where it.size <= 4
 
@@ -252,8 +283,9 @@ test "thirteen digits from 978 or 979 are one number, whatever spaces and dashes
   places: u16,
   picks: Few,
 ) {
+  prefix = each("978", "979")
   for check in 0..10 {
-    digits = "{each("978", "979")}{serial.zero_pad(9)}{check}"
+    digits = "{prefix}{serial.zero_pad(9)}{check}"
     written = with_marks(digits, places, picks)
     for line in [written, "Emma {written} (pbk)", "Emma,{written},5", "5\t{written}\t5"] {
       expect written_in(line) == [written]

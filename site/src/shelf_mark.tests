@@ -1,6 +1,7 @@
 import ./catalog { Catalog }
 import ./entries
 import ./exports
+import ./line_helpers { joins_thirteen }
 import ./listing
 import ./lists
 import ./number { Number }
@@ -81,8 +82,12 @@ test "a shelf mark after the title changes no number, and no button changes it" 
     line = (left + [mark.written()] + right).join(divider)
     unmarked = (left + right).join(divider)
 
-    // Like "5,1E+13", that line is one number, and has no title for a mark to follow.
-    if unmarked != "1984,1E+13" { expect numbers_on(line) == numbers_on(unmarked) }
+    // Like "5,1E+13", that line is one number, and has no title for a mark to follow. Thirteen
+    // digits on both sides of a " - " are one number too, which a mark would part.
+    if unmarked != "1984,1E+13" and not joins_thirteen(unmarked) {
+      expect numbers_on(line) == numbers_on(unmarked)
+    }
+
     expect zeros.restore(line)
       == zeros.restore((left + ["#"] + right).join(divider)).replace("#", mark.written())
   }

@@ -6,6 +6,26 @@ pub const hyphens: List<Text> = ["-", "\u{2010}", "\u{2011}", "\u{2012}", "\u{20
 pub const spaces: List<Text> = [" ", "\u{a0}", "\u{2009}", "\u{202f}"]
 pub const exponents: List<Text> = ["E", "e", "E+", "e+", "E-", "e-"]
 
+// Among thirteen digits that begin with 978 or 979, there may be any run of these gaps.
+pub const dashes: List<Text> = hyphens + [
+  "\u{ad}",
+  "\u{2014}",
+  "\u{2015}",
+  "\u{2043}",
+  "\u{2e3a}",
+  "\u{2e3b}",
+  "\u{fe58}",
+  "\u{fe63}",
+  "\u{ff0d}",
+]
+
+pub const blanks: List<Text> = spaces + [
+  "\u{2000}", "\u{2001}", "\u{2002}", "\u{2003}", "\u{2004}", "\u{2005}", "\u{2006}", "\u{2007}",
+  "\u{2008}", "\u{200a}", "\u{200b}", "\u{205f}", "\u{3000}",
+]
+
+pub const gaps: List<Text> = blanks + dashes
+
 // After a space, an exponent needs its plus sign, since "E45" may be a shelf.
 pub fn begins_with_exponent(text: [u8]) -> Bool {
   exponents.any(mark => has_digit_after(text, mark))
