@@ -135,3 +135,19 @@ test "thirteen digits that fail their check are damaged, even if ten of them wou
   expect counts(tab) == "1 0 0" and tab.texts(css(".entry header .badge")) == ["Fails its check"]
   expect tab.is_visible("The number on line 1 is damaged, and doesn't count as held.")
 }
+
+test "after the zeros go back, a paste at the end of the holdings starts its own line" {
+  tab = open_with("9780374500016\n9780316556347", "9780141439587\n374500010\n")
+  tab.click("Put leading zeros back on 1 number")
+  tab.press_in("Library holdings text", "control+end")
+  tab.paste("Library holdings text", "9780316556347")
+  expect tab.value("Library holdings text") == "9780141439587\n0374500010\n9780316556347"
+  expect counts(tab) == "0 2 0"
+}
+
+test "the button for zeros keeps as many last line breaks as there were" {
+  ending = each("\n\n\n", "")
+  tab = open_with("", "9780141439587\n374500010{ending}")
+  tab.click("Put leading zeros back on 1 number")
+  expect tab.value("Library holdings text") == "9780141439587\n0374500010{ending}"
+}
