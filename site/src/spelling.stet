@@ -51,4 +51,4 @@ pub spec fn digits_of(text: [u8]) -> [u8] {
 }
 
 // A comma only sometimes does.
-pub spec fn always_ends_cell(byte: u8) -> Bool { byte is '\t' | ';' | '|' | '"' }
+pub spec fn always_ends_cell(byte: u8) -> Bool { byte is '\t' | ';' | '|' | '"' | '\n' | '\r' }

@@ -63,6 +63,9 @@ pub fn restore(text: Str, heading: Heading? = none) -> Text {
         .join("\n")
   }
 
+  // No line or cell is ever split, or run together with the next.
+  claim dividers(result) == dividers(text)
+
   numbered_lines(text).map(((place, line)) => restore_line(line, place, heading)).join("\n")
 }
 

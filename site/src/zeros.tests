@@ -93,3 +93,23 @@ test "under a heading, zeros go back in a row's ISBN cells, and anywhere on any 
     Night,0061120081,0374500010,
     """
 }
+
+// Each line is paired with what it should become.
+const holdings_lines: List<(Text, Text)> = [
+  ("", ""),
+  (" \t", " \t"),
+  ("9780141439587", "9780141439587"),
+  ("374500010", "0374500010"),
+  ("141,439,580", "0141439580"),
+  ("  Night ,\"374500010\" ", "  Night ,\"0374500010\" "),
+  ("61120081,Emma,9780141439587", "61120081,Emma,9780141439587"),
+]
+
+test "putting zeros back changes no byte of the holdings but those numbers" (picks: List<u8>) {
+  line_break = each("\n", "\r\n")
+  start = each("", "\u{feff}", "\nTitle,ISBN\n")
+  picked = picks.map(pick => holdings_lines[Int(pick) % holdings_lines.size])
+  text = start + picked.map(pair => pair.0).join(line_break)
+  expect restore(text, columns.heading_of(text))
+    == start + picked.map(pair => pair.1).join(line_break)
+}
