@@ -7,6 +7,8 @@ import ./isbn { Isbn }
 import ./number
 import ./spelling { always_ends_cell }
 
+const byte_order_mark = "\u{feff}"
+
 // Returns the entries whose best guess is to put their zeros back. One that shares a title with
 // another number is left out, since it's as likely to be the row's id in some database.
 pub fn plain_cases(reading: [Entry], catalog: Catalog) -> List<(Entry, Isbn)> {
@@ -54,27 +56,34 @@ pub proof fn plain_cases_only_add_zeros(
 
 // Returns the holdings' text, with the zeros back on each number that they'd make valid.
 pub fn restore(text: Str, heading: Heading? = none) -> Text {
-  claim if every (place, line) in numbered_lines(text) {
+  spec unmarked = text.trim_prefix(byte_order_mark)
+  claim if every (place, line) in numbered_lines(unmarked) {
     entries.read_line(line, place, :holdings, heading) returns _
   } {
-    result.bytes
-      == numbered_lines(text)
-        .map(((place, line)) => mended(line, entries.read_line(line, place, :holdings, heading)))
-        .join("\n")
+    spec mended_lines = numbered_lines(unmarked)
+      .map(((place, line)) => mended(line, entries.read_line(line, place, :holdings, heading)))
+    result.bytes == text.bytes[..text.size - unmarked.size] + mended_lines.join("\n")
   }
 
   // No line or cell is ever split, or run together with the next.
   claim dividers(result) == dividers(text)
 
-  numbered_lines(text).map(((place, line)) => restore_line(line, place, heading)).join("\n")
+  body = text.trim_prefix(byte_order_mark)
+  lines = numbered_lines(body)
+  restored = lines.map(((place, line)) => restore_line(line, place, heading))
+  proof joining_keeps_dividers(restored.map(line => line.bytes), lines.map(pair => pair.1.bytes))
+  text[..text.size - body.size] + restored.join("\n")
 }
 
+// Unlike `lines`, this drops nothing. After a last line break, there's an empty line.
 fn numbered_lines(text: Str) -> List<(Size, Str)> {
-  claim result.size == text.lines().size
-  claim every at, line in text.lines() { result[at].0 == at + 1 and result[at].1 == line }
+  claim result.map(pair => pair.1.bytes).join("\n") == text.bytes
+  claim every at, pair in result { pair.0 == at + 1 and not pair.1.has('\n') }
 
-  lines = text.lines()
-  List.filled_by(lines.size, at => (at + 1, lines[at]))
+  lines = text.split('\n').list()
+  numbered = List.filled_by(lines.size, at => (Size(at + 1), lines[at]))
+  proof parts_rejoin(text, numbered.map(pair => pair.1.bytes), "\n")
+  numbered
 }
 
 fn restore_line(line: Str, place: Size, heading: Heading?) -> Text {
@@ -119,6 +128,17 @@ spec fn mended(line: [u8], on_line: [Entry]) -> [u8] {
 }
 
 spec fn dividers(line: [u8]) -> [u8] { line.filter(always_ends_cell) }
+
+proof fn joining_keeps_dividers(lines: [[u8]], others: [[u8]]) {
+  require lines.size == others.size
+  require every at, line in lines { dividers(line) == dividers(others[at]) }
+
+  claim dividers(lines.join("\n")) == dividers(others.join("\n"))
+
+  if lines.size > 1 {
+    joining_keeps_dividers(lines[..lines.size - 1], others[..lines.size - 1])
+  }
+}
 
 proof fn zeros_add_no_divider(line: [u8], from: Size, entry: Entry, digits: [u8]) {
   require entry.is_written_in(line) and entry.number is :lost_zeros(own, _) and own.bytes == digits
