@@ -1,4 +1,4 @@
-import test_tabs { css, open_tab }
+import test_tabs { css, open_tab, wait }
 import ./page_helpers { copy_of, counts, open_with, paste_over }
 import ./isbn
 
@@ -150,4 +150,17 @@ test "the button for zeros keeps as many last line breaks as there were" {
   tab = open_with("", "9780141439587\n374500010{ending}")
   tab.click("Put leading zeros back on 1 number")
   expect tab.value("Library holdings text") == "9780141439587\n0374500010{ending}"
+}
+
+test "the button for zeros keeps what was just pasted into long holdings" {
+  set_time_limit(120s)
+  others = "Emma, which has a long title to fill the box\t0141439580\n".repeat(600)
+  tab = open_with("0316556343", "374500010\n{others}")
+  wait(1s)
+  tab.press_in("Library holdings text", "control+end")
+  tab.paste("Library holdings text", "9780316556347")
+  tab.click("Put leading zeros back on 1 number")
+  wait(1s)
+  expect counts(tab) == "0 1 0"
+  expect tab.value("Library holdings text") == "0374500010\n{others}9780316556347"
 }
