@@ -88,6 +88,13 @@ view PasteBox(
     if @draft != text { await on.change(@draft) }
   }
 
+  // A button works on the desk's text, so an edit can't be kept waiting once she leaves the field.
+  fn report_at_once() {
+    if not report_edit.running { return }
+    report_edit.stop()
+    if @draft != text { on.change(@draft) }
+  }
+
   fn take_paste(paste: TextEvent) {
     if paste.text.is_empty() { return }
 
@@ -138,6 +145,7 @@ view PasteBox(
       marks={damaged.map(mark)}
       value={edit @draft}
       on.input={report_edit()}
+      on.blur={report_at_once()}
       on.paste={take_paste(event)}
     />
     <small class="keys muted wide-only">"Tab starts a column. Escape, then Tab, moves on."</small>

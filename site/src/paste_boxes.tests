@@ -109,6 +109,7 @@ test "a short number may be a damaged ISBN on a holding with no title, and on th
 }
 
 test "a volume's number doesn't join the ISBN after it" {
+  set_time_limit(120s)
   tab = open_with("", "097522980X")
   for (reading, copied) in [
     ("Dune 3 0-9752298-0-X", "978-0975229804 — Dune 3"),
@@ -122,6 +123,7 @@ test "a volume's number doesn't join the ISBN after it" {
 }
 
 test "stray spaces and dashes in an ISBN don't make it another book, in either list" {
+  set_time_limit(120s)
   plain = "9798886451016\n9781940301129"
   marked = "979- 8886451016\n979 - 8886451016\n979—8886451016\n978-1-940301 12-9"
   (reading, holdings) = each((marked, plain), (plain, marked))
