@@ -1,4 +1,4 @@
-import test_tabs { css, open_tab }
+import test_tabs { BrowserTab, css, open_tab }
 import ./page_helpers { counts, open_shelf, open_with }
 
 with test_tabs
@@ -184,4 +184,57 @@ test "a number with fewer zeros is read as it's written" {
   expect tab.texts(css(".entry header .badge")) == ["Too short"]
   tab.click("Approve 978-0385475723 for line 1")
   expect counts(tab) == "0 0 1"
+}
+
+const poets = "Selected Poems,Keats,9780140424478\nSelected Poems,Yeats,9780141181257"
+const poems = "Selected Poems,9.78014E+12"
+const emma = "Emma,9780141439587"
+
+fn open_with_keats_approved() -> BrowserTab {
+  tab = open_with("{poems}\n{emma}\n{poems}", poets)
+  tab.click(css(`.entry:first-child [aria-label^="Approve 978-0140424478"]`))
+  expect counts(tab) == "1 1 1"
+  tab
+}
+
+test "an approval that lapsed with its line doesn't come back when another like it is added" {
+  tab = open_with_keats_approved()
+  tab.type("Reading list text", "{emma}\n{poems}")
+  expect counts(tab) == "1 0 1"
+  if each(false, true) { tab.reload() }
+  tab.type("Reading list text", "{emma}\n{poems}\n{poems}")
+  expect counts(tab) == "2 0 1"
+  tab.reload()
+  expect counts(tab) == "2 0 1"
+}
+
+test "Undo brings back an approval that a cleared or replaced list took away" {
+  tab = open_with_keats_approved()
+  tab.add_file("club.csv", "text/csv", poems)
+  if each(true, false) {
+    tab.click("Start with empty lists")
+  } else {
+    tab.drop_files("Reading list text", ["club.csv"])
+    expect counts(tab) == "1 0 0"
+  }
+
+  tab.click(css(".toast button", text: "Undo"))
+  expect counts(tab) == "1 1 1"
+}
+
+test "a file with one such line fewer ends an approval for good, in every tab" {
+  (first, second) = (open_with_keats_approved(), open_tab("/"))
+  first.add_file("club.csv", "text/csv", "{emma}\n{poems}")
+  first.drop_files("Reading list text", ["club.csv"])
+  second.type("Reading list text", "{emma}\n{poems}\n{poems}")
+  expect counts(first) == "2 0 1" and counts(second) == "2 0 1"
+}
+
+test "an approval doesn't pass to a line with the same short number either" {
+  tab = open_with("Circe,316556343\n{emma}\nCirce,316556343", "")
+  tab.click(css(".entry:first-child .approve"))
+  tab.type("Reading list text", "Circe,316556343\n{emma}\nCirce,316556343\nCirce,316556343")
+  expect counts(tab) == "2 0 2"
+  tab.type("Reading list text", "{emma}\nCirce,316556343\nCirce,316556343")
+  expect counts(tab) == "2 0 1"
 }
