@@ -1,5 +1,5 @@
 import test_tabs { BrowserTab, css, open_tab }
-import ./page_helpers { counts, open_shelf, open_with }
+import ./page_helpers { counts, edit_reading, open_shelf, open_with }
 
 with test_tabs
 
@@ -199,10 +199,10 @@ fn open_with_keats_approved() -> BrowserTab {
 
 test "an approval that lapsed with its line doesn't come back when another like it is added" {
   tab = open_with_keats_approved()
-  tab.type("Reading list text", "{emma}\n{poems}")
+  edit_reading(tab, "{emma}\n{poems}")
   expect counts(tab) == "1 0 1"
   if each(false, true) { tab.reload() }
-  tab.type("Reading list text", "{emma}\n{poems}\n{poems}")
+  edit_reading(tab, "{emma}\n{poems}\n{poems}")
   expect counts(tab) == "2 0 1"
   tab.reload()
   expect counts(tab) == "2 0 1"
@@ -226,15 +226,15 @@ test "a file with one such line fewer ends an approval for good, in every tab" {
   (first, second) = (open_with_keats_approved(), open_tab("/"))
   first.add_file("club.csv", "text/csv", "{emma}\n{poems}")
   first.drop_files("Reading list text", ["club.csv"])
-  second.type("Reading list text", "{emma}\n{poems}\n{poems}")
+  edit_reading(second, "{emma}\n{poems}\n{poems}")
   expect counts(first) == "2 0 1" and counts(second) == "2 0 1"
 }
 
 test "an approval doesn't pass to a line with the same short number either" {
   tab = open_with("Circe,316556343\n{emma}\nCirce,316556343", "")
   tab.click(css(".entry:first-child .approve"))
-  tab.type("Reading list text", "Circe,316556343\n{emma}\nCirce,316556343\nCirce,316556343")
+  edit_reading(tab, "Circe,316556343\n{emma}\nCirce,316556343\nCirce,316556343")
   expect counts(tab) == "2 0 2"
-  tab.type("Reading list text", "{emma}\nCirce,316556343\nCirce,316556343")
+  edit_reading(tab, "{emma}\nCirce,316556343\nCirce,316556343")
   expect counts(tab) == "2 0 1"
 }

@@ -7,6 +7,7 @@ import ./entries { Entry, Source }
 import ./example
 import ./listing
 import ./lists { Decision, Decisions }
+import ./twins
 import ./zeros
 
 data Work {
@@ -57,8 +58,14 @@ pub live to_request = listing.rows(@sorted.request, @decisions, @holdings)
 
 pub fn set_reading(text: Str) {
   if is_new_work(text, @reading_text) { withdraw_undo() }
+  kept = decisions_after(text)
+  if kept.size < @saved_decisions.value.size { @saved_decisions.set(kept) }
   @saved_reading.set(text)
   forget_stale_choices()
+}
+
+fn decisions_after(text: Str) -> Decisions {
+  twins.after_edit(@saved_decisions.value, @reading, @reading_text, text)
 }
 
 pub fn set_holdings(text: Str) {
@@ -117,7 +124,8 @@ pub fn load_example() {
 }
 
 pub fn replace_reading(text: Str) {
-  replace_work(Work { ..current_work(), reading: text }, "Replaced the reading list.")
+  work = Work { ..current_work(), reading: text, decisions: decisions_after(text) }
+  replace_work(work, "Replaced the reading list.")
 }
 
 pub fn replace_holdings(text: Str) {

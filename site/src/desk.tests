@@ -1,6 +1,6 @@
 import random
 import test_tabs { css }
-import ./page_helpers { open_with }
+import ./page_helpers { edit_reading, open_with }
 
 with test_tabs
 
@@ -29,7 +29,7 @@ test "through any edits and reloads, just the lines that the reader approved are
   kind = each("Poems,9.78014E+12", "Poems", short, untitled)
   tab = open_with("", "Poems,Keats,9780140424478")
   var rng = random.new(1), lines = List<Line>(), cut = Map<Text, Standing>()
-  for step in 1..=40 {
+  for step in 1..=60 {
     var at = rng.below(lines.size + 1)
     if lines.get(at)?.standing == :open and rng.below(2) == 0 {
       tab.click(css(".entry:nth-child({at + 1}) > .offer .approve"))
@@ -54,7 +54,7 @@ test "through any edits and reloads, just the lines that the reader approved are
       lines.insert(at, Line { text, standing })
     }
 
-    tab.type("Reading list text", lines.map(line => line.text).join("\n"))
+    edit_reading(tab, lines.map(line => line.text).join("\n"))
     if step % 20 == 0 { tab.reload() }
     stamped =
       tab.texts(css(".entry:has(.stamp) .source")).map(source => Text(source.cut_text(" · ").0))

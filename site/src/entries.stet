@@ -104,6 +104,13 @@ pub fn Entry.name(self) -> Text {
   if @label.title.is_empty() { "line {@line}" } else { @label.title }
 }
 
+// An id begins with its line, or with a long one's fingerprint. Returns the names that it may have.
+pub fn names_of_line(text: Str) -> List<Text> {
+  [text.trim(), fingerprint(text.trim()), fingerprint(text)]
+}
+
+pub fn line_name_in(id: Str) -> Str { id.cut('\n').0.trim() }
+
 fn read_lines(lines: [Str], source: Source, heading: Heading?) -> List<Entry> {
   claim are_read_from(result, lines, heading)
   claim if source is :holdings { has_no_record_ids(result) }
@@ -315,7 +322,8 @@ fn is_anonymous(entry: Entry) -> Bool {
 }
 
 // Lines that read the same are told apart only by their order, which shifts when one of them comes
-// or goes. So a decision about one holds only while there are just as many.
+// or goes. So a decision about one holds only while there are just as many. After that,
+// `twins` drops it.
 fn tie_to_twins(edit entries: List<Entry>) {
   claim differ_only_in_ids(entries, old entries)
 

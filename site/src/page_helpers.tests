@@ -12,6 +12,12 @@ pub fn paste_over(tab: BrowserTab, field: Str, text: Str) {
   tab.paste(field, text)
 }
 
+// Changes the reading list in one edit, where `type` would delete every line and type it again.
+pub fn edit_reading(tab: BrowserTab, text: Str) {
+  tab.press_in("Reading list text", "control+a")
+  if text.is_empty() { tab.press("backspace") } else { tab.paste("Reading list text", text) }
+}
+
 // Returns how many need another look, how many there are to borrow and how many to request.
 pub fn counts(tab: BrowserTab) -> Text { tab.texts(css(".count")).join(" ") }
 
