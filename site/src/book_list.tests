@@ -1,5 +1,5 @@
 import test_tabs { css, open_tab }
-import ./page_helpers { counts, open_shelf, open_with }
+import ./page_helpers { copy_of, counts, open_shelf, open_with }
 
 with test_tabs
 
@@ -146,4 +146,27 @@ test "a number that's grouped by bare commas, or by spaces alone, is still left 
   open_shelf(tab, "request")
   tab.click("Copy list")
   expect tab.copied() == "978-0141439587 — Emma — [number left out] · [number left out]"
+}
+
+test "a Library of Congress call number reaches both exports whole" {
+  set_time_limit(120s)
+  heading = each("Title,Call Number,ISBN\n", "")
+  tab = open_with(
+    "Emma,9780141439587",
+    "{heading}Emma,PR4034.E5 2003,9780141439587\nDelta Wedding,PS3545.E6 D4,9780156252805",
+  )
+  expect tab.count(css(".caution")) == 0
+  open_shelf(tab, "borrow")
+  tab.click("Copy list")
+  expect tab.copied() == "978-0141439587 — Emma — PR4034.E5 2003"
+  tab.click("Download CSV")
+  expect tab.downloads()[0].text().lines()[1..] == ["978-0141439587,Emma,,PR4034.E5 2003"]
+}
+
+test "a call number gets no card, and a spreadsheet's scientific notation still does" {
+  tab = open_with("Emma,PR4034.E5 2003,9780141439587\nCirce,1.E+13\nNight,9.78014E12", "")
+  expect counts(tab) == "2 0 1"
+  expect tab.texts(css(".entry header .badge")) == ["Rounded", "Rounded"]
+  expect tab.texts(css(".source")) == ["Line 2 · 1.E+13", "Line 3 · 9.78014E12"]
+  expect copy_of(tab, "request") == "978-0141439587 — Emma — PR4034.E5 2003"
 }
