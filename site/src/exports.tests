@@ -221,3 +221,26 @@ test "whatever an entry's words are, it takes one line of the copy" (title: Text
   listed = entries.read(reading, heading: columns.heading_of(reading))
   expect to_look_at(reading).size == listed.count(entry => entry.number is not :intact(_, _))
 }
+
+type Class = Int where 1 <= it <= 9999
+type Cutter = Int where 1 <= it <= 999
+
+test "any call number with an E after its point is exported whole, and is no book's number" (
+  class: Class,
+  cutter: Cutter,
+) {
+  ending = each("", " 2003", " D4", " D4 1995")
+  heading = each("", "Title,Shelf,ISBN\n")
+  for call_number in ["PR{class}.E{cutter}{ending}", "QA76.{class}.E{cutter % 10}{ending}"] {
+    line = "{heading}Dune,{call_number},097522980X"
+    expect as_text(to_borrow(line, line)) == "978-0975229804 — Dune — {call_number} — {call_number}"
+    expect to_look_at(line) == [] and Catalog(line, columns.heading_of(line)).damaged == []
+    expect to_look_at("{heading}Dune,{call_number},")
+        .map(copied => Text(copied.cut_text(" — ").1 else ""))
+      == ["Dune — {call_number} — No number"]
+  }
+
+  // Nor are its last digits the first of the ISBN after it.
+  expect scan.numbers_in("PR{class}.E{cutter} 0 9752298 0 X").map(found => found.number.digits())
+    == ["097522980X"]
+}
