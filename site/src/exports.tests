@@ -244,3 +244,8 @@ test "any call number with an E after its point is exported whole, and is no boo
   expect scan.numbers_in("PR{class}.E{cutter} 0 9752298 0 X").map(found => found.number.digits())
     == ["097522980X"]
 }
+
+test "a call number still loses nine digits in a row" {
+  rows = to_borrow("0141439580", "Emma,PR4034.E5 2003 1995,0141439580")
+  expect as_text(rows) == "978-0141439587 — Emma — PR4034.E[number left out]"
+}

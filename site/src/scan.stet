@@ -44,6 +44,8 @@ pub fn numbers_in(line: Str) -> List<Found> {
 
     if not line[start].is_digit() {
       start += 1
+    } else if end_of_call_number(line, start) is some(end) {
+      start = end
     } else if read_up_to_rival(line, start) is some(next) {
       start = next.end
       found.push(next)
@@ -98,6 +100,14 @@ spec fn Found.is_read_at(self, line: Str, start: Size) -> Bool {
     and @keeps_to_its_csv_cell(line)
     and shelf_mark.are_outside(line, start, @end)
     and not begins_with_exponent(line.bytes[@end..])
+}
+
+// Passes over the "4034.E5" of "PR4034.E5". A spreadsheet that shows no decimals writes "1.E+13".
+fn end_of_call_number(line: Str, start: Size) -> Size? {
+  point = line.bytes.skip(start, digit)
+  if point - start > 4 or not line[point..].starts_with(".E") { return none }
+  end = line.bytes.skip(point + 2, digit)
+  if end > point + 2 { end } else { none }
 }
 
 // A number stops short of any ISBN that has a better right to its last digits. So the 3 of

@@ -130,6 +130,12 @@ test "scientific notation keeps only the digits that it shows" {
   expect digits_in("1.4144E+08") == ["14144????"]
 }
 
+test "only one to four digits, a point, a capital E and a digit are part of a call number" {
+  expect digits_in(each("9.E12", "PR4034.E5", "PN1995.9.E9", "PR4034.E123456789")) == []
+  written = each("1.E+13", "97801.E8", "4034.e5", "4034,E5", "4034E5", "4034.1E5")
+  expect numbers_in("Emma\t{written}") is [Found { number: :rounded(_), .. }]
+}
+
 test "at every precision, the digits that aren't shown are counted as lost" {
   // The first ten digits of the first number would pass for an old one.
   digits = each("9780451528018", "1400033411", "141439580")
