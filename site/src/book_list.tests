@@ -170,3 +170,17 @@ test "a call number gets no card, and a spreadsheet's scientific notation still 
   expect tab.texts(css(".source")) == ["Line 2 · 1.E+13", "Line 3 · 9.78014E12"]
   expect copy_of(tab, "request") == "978-0141439587 — Emma — PR4034.E5 2003"
 }
+
+test "with no heading, a quoted cell keeps its commas unless it has a book number" {
+  tab = open_with(
+    """
+      "Eats,Shoots",Lynne Truss,9781592400874
+      "Emma,Jane Austen,9780141439587"
+      """,
+    "",
+  )
+  expect copy_of(tab, "request") == """
+    978-1592400874 — Eats,Shoots — Lynne Truss
+    978-0141439587 — Emma — Jane Austen
+    """
+}
