@@ -46,7 +46,7 @@ fn end_of_cell(line: [u8], start: Size, divider: Divider) -> Size {
   from + (line[from..].find(divider) else return line.size)
 }
 
-fn closing_quote(text: [u8], opening: Size) -> Size? {
+pub fn closing_quote(text: [u8], opening: Size) -> Size? {
   claim if result is some(at) { opening < at < text.size }
 
   var at = opening + 1

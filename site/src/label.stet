@@ -1,11 +1,17 @@
 // Reads a book's title from the words around its number, and compares titles.
 import unicode
+import ./cells { closing_quote }
 import ./shelf_mark
 
 const digit = ascii_set("0123456789")
+const space = ascii_set(" ")
 const spaced_marks: List<Text> = [" / ", " - ", " – ", " — "]
 const dividers: List<Text> = ["|", ";"] + spaced_marks
+const cell_edges: List<Text> = [",", "\t"] + dividers
 const small_words: List<Text> = ["a", "an", "and", "by", "of", "the"]
+
+// Unicode keeps this code for a program's own use. It stands in for a comma that divides nothing.
+const quoted_comma = "\u{ffff}"
 
 const isbn_columns: List<Text> = ["isbn", "isbn10", "isbn13"]
 const other_columns: List<Text> = ["title", "book", "booktitle", "name", "author", "shelf", "notes"]
@@ -16,11 +22,9 @@ pub data Label { title: Text, details: Text, title_words: List<Text>, words: Lis
 // `parts` are the pieces of a line that are left when its numbers are cut out.
 pub fn read(parts: [Str]) -> Label {
   has_tabs = parts.any(part => part.has('\t'))
-  var cells = with_words(parts.flat_map(part => if has_tabs {
-    split_at_tabs(part)
-  } else {
-    split_prose(part)
-  }))
+  pieces = hide_quoted_commas(parts)
+    .flat_map(part => if has_tabs { split_at_tabs(part) } else { split_prose(part) })
+  var cells = with_words(pieces).map(cell => cell.replace(quoted_comma, ","))
 
   if not cells.is_empty() and is_row_number(cells[0]) { _ = cells.remove(0) }
 
@@ -84,6 +88,43 @@ pub fn is_heading(line: Str) -> Bool {
 
 // Returns a column's name without its case, spaces or punctuation.
 pub fn column_name(cell: Str) -> Text { words_of(cell).join("") }
+
+// A quoted cell that has a number may be a whole row, so its commas are left to divide it.
+fn hide_quoted_commas(parts: [Str]) -> List<Text> {
+  // A line has no line breaks of its own, so they can show where its numbers were.
+  line = parts.join("\n")
+  var hidden = "", from: Size = 0
+  while line.bytes[from..].find('"') is some(offset) {
+    start = from + offset
+    end = end_of_quoted_cell(line, start) else start + 1
+    cell = line[start..end]
+    hidden += line[from..start]
+    hidden += if cell.has('\n') { Text(cell) } else { cell.replace(",", quoted_comma) }
+    from = end
+  }
+
+  (hidden + line[from..]).split_text("\n").map(part => Text(part))
+}
+
+// A number ends a cell too, but a quote that touches one is its own, as in ="9780141439587".
+fn end_of_quoted_cell(line: Str, opening: Size) -> Size? {
+  before = line[..opening]
+  opens_cell = before.is_blank()
+    or before.ends_with("\n ")
+    or cell_edges.any(
+      edge => before.ends_with(edge) or before.trim_end_chars(space).ends_with(edge)
+    )
+  if not opens_cell { return none }
+
+  end = 1 + try closing_quote(line, opening)
+  after = line[end..]
+  closes_cell = after.is_blank()
+    or after.starts_with(" \n")
+    or cell_edges.any(
+      edge => after.starts_with(edge) or after.trim_start_chars(space).starts_with(edge)
+    )
+  if closes_cell { end } else { none }
+}
 
 fn split_at_tabs(text: Str) -> List<Text> { text.split_text("\t").map(cell => Text(cell)) }
 

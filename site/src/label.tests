@@ -24,6 +24,30 @@ test "a title keeps its own commas and numbers" {
   expect label_of("{title},#").title == title
 }
 
+test "a quoted cell keeps its commas, however it's parted from the rest" {
+  line = each(
+    `"Eats,Shoots" #`,
+    `# "Eats,Shoots"`,
+    `7,"Eats,Shoots" ,#`,
+    `"Eats,Shoots" - Truss - #`,
+    `| "Eats,Shoots" | # |`,
+    `"#,","Eats,Shoots"`,
+  )
+  expect label_of(line).title == "Eats,Shoots"
+}
+
+test "quotes that aren't around a cell of words keep no comma" {
+  line = each(
+    `"Emma,Austen,#"`,
+    `"#,Emma,Austen"`,
+    `"Emma,Austen,#`,
+    `="#",Emma,Austen,="#"`,
+    `"#,",Emma,Austen,",#"`,
+    `"Emma," Austen,#`,
+  )
+  expect label_of(line).in_full() == "Emma · Austen"
+}
+
 test "a shelf mark that begins with 000 is a cell, and not the thousands of a title" {
   label = label_of("Catch-22,000.5 HEL,#")
   expect (label.title, label.details) == ("Catch-22", "000.5 HEL")
