@@ -3,7 +3,7 @@ import test_tabs { BrowserTab, css, open_tab, wait }
 import ./entries
 import ./isbn { Isbn }
 import ./lists { Decision }
-import ./page_helpers { counts, open_shelf, open_with, paste_over }
+import ./page_helpers { copy_of, counts, open_shelf, open_with, paste_over }
 
 with test_tabs
 
@@ -222,4 +222,70 @@ test "whatever was saved, a rounded number's zeros are only requested if the rea
     expect tab.texts(css(".doubtful .spine")) == ["Book 0"]
     expect tab.texts(css(".request .spine")) == ["Book 1", "Book 2"]
   }
+}
+
+test "README.md's example runs as shown, from the two lists to the copied results" {
+  tab = open_tab("/")
+  tab.click("Start with empty lists")
+  tab.paste(
+    "Reading list text",
+    """
+      Title,Author,ISBN
+      Emma,Jane Austen,141439580
+      Circe,Madeline Miller,9.78032E+12
+      Night,Elie Wiesel,0374500010
+      """,
+  )
+  tab.paste(
+    "Library holdings text",
+    """
+      Title,Shelf,ISBN
+      Emma,FIC AUS,9780141439587
+      Circe,FIC MIL,9780316556347
+      """,
+  )
+  expect counts(tab) == "2 0 1"
+  tab.click("Approve 978-0141439587 for Emma")
+  tab.click("Approve 978-0316556347 for Circe")
+  expect counts(tab) == "0 2 1"
+  expect copy_of(tab, "borrow") == """
+    978-0141439587 — Emma — Jane Austen — FIC AUS
+    978-0316556347 — Circe — Madeline Miller — FIC MIL
+    """
+  expect copy_of(tab, "request") == "978-0374500016 — Night — Elie Wiesel"
+}
+
+test "saved decisions count under each shape of id" {
+  reading = """
+    Title,Id,ISBN
+    Emma,7,141439580
+    ,8,9.78032E+12
+    Night,9,
+    Night,9,
+    Dune,9780441013593,
+    """
+  tab = open_with(reading, "Circe,9780316556347")
+  expect counts(tab) == "5 0 0"
+
+  fingerprint = "d81c7d9494ecf7608a8b974f51713ffc2e0d3b253a58bd0e69dcd1e68acd8889"
+  saved = `{"Emma,7,141439580\n141439580\n1":{"approved":"9780141439587"},`
+    + `",8,9.78032E+12\n9.78032E+12\n`
+    + fingerprint
+    + `\n1":{"approved":"9780316556347"},`
+    + `"Night,9,\n2 alike\n2":"set_aside",`
+    + `"Dune,9780441013593,\n\n1\nby column":{"typed":"9780441013593"}}`
+  tab.store(:local, "decisions", saved)
+  tab.reload()
+  expect counts(tab) == "1 1 2"
+  expect tab.texts(css(".stamp")) == ["Approved", "Approved", "Set aside", "Corrected"]
+  expect tab.texts(css(".entry:not(:has(.stamp)) .source")) == ["Line 4"]
+}
+
+test "F8 goes to the Undo, and Enter presses it" {
+  tab = open_with("Emma,9780141439587", "")
+  tab.click("Start with empty lists")
+  tab.press("f8")
+  expect tab.is_focused(css(".toast button", text: "Undo"))
+  tab.press("enter")
+  expect tab.value("Reading list text") == "Emma,9780141439587" and counts(tab) == "0 0 1"
 }

@@ -184,3 +184,25 @@ test "with no heading, a quoted cell keeps its commas unless it has a book numbe
     978-0141439587 — Emma — Jane Austen
     """
 }
+
+test "both exports are in the reading list's order, however the table is sorted" {
+  tab = open_with("Night,9780374500016\nCirce,9780316556347\nEmma,9780141439587", "")
+  open_shelf(tab, "request")
+  tab.click(css("th button", text: "Title"))
+  expect tab.texts(css(".title")) == ["Circe", "Emma", "Night"]
+  tab.click("Copy list")
+  expect tab.copied() == "978-0374500016 — Night\n978-0316556347 — Circe\n978-0141439587 — Emma"
+  tab.click("Download CSV")
+  expect tab.downloads()[0].text().lines()[1..]
+    == ["978-0374500016,Night,,", "978-0316556347,Circe,,", "978-0141439587,Emma,,"]
+}
+
+test "a book with no title is Untitled, and only a repaired one is the reader's choice" {
+  tab = open_with("141439580\n9780316556347", "")
+  expect tab.texts(css(".entry h3")) == ["Untitled"]
+  tab.click("Approve 978-0141439587 for line 1")
+  open_shelf(tab, "request")
+  expect tab.texts(css(".title")) == ["Untitled", "Untitled"]
+  expect tab.texts(css(".origin")) == ["line 1 Your choice", "line 2"]
+  expect tab.texts(css("th")) == ["Title", "ISBN-13", "ISBN-10", "On your list"]
+}

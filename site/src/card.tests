@@ -238,3 +238,15 @@ test "an approval doesn't pass to a line with the same short number either" {
   edit_reading(tab, "{emma}\nCirce,316556343\nCirce,316556343")
   expect counts(tab) == "2 0 1"
 }
+
+test "a guess names the holding that it leads to, and the slip that it undoes" {
+  tab = open_with(
+    "Emma,9780141449587\nCirce,978031656347\nNight,97803745000166",
+    "9780141439587\nCirce,9780316556347\nNight,9780374500016",
+  )
+  expect counts(tab) == "3 0 0"
+  expect tab.texts(css(".holding"))
+    == ["The library has this number", "The library has Circe", "The library has Night"]
+  expect tab.texts(css(".reason"))
+    == ["One digit is different.", "One digit was left out.", "There's one digit too many."]
+}

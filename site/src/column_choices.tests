@@ -247,3 +247,15 @@ test "twenty-four columns fit a phone, even with long or blank names" {
   expect tab.count(css(".choices select")) == 24 and tab.is_visible("Column 2")
   expect not tab.overflows_horizontally(css("html"))
 }
+
+test "a line of column names is a heading, or is passed over, or may be a book" {
+  set_time_limit(120s)
+  (first, counted, cards, choices) = each(
+    ("Title | ISBN", "0 0 1", "", ""),
+    ("Name,ISBN", "0 0 1", "", ""),
+    ("Dewey | ISBN", "1 0 1", "Dewey", ""),
+    ("Dewey,ISBN", "0 0 1", "", "note isbn"),
+  )
+  tab = open_with("{first}\nEmma,9780141439587", "")
+  expect counts(tab) == counted and titles(tab).join(" ") == cards and roles(tab) == choices
+}

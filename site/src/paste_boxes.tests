@@ -166,3 +166,10 @@ test "the button for zeros keeps what was just pasted into long holdings" {
   expect counts(tab) == "0 1 0"
   expect tab.value("Library holdings text") == "0374500010\n{others}9780316556347"
 }
+
+test "an en dash may part the digits of either form, and an em dash only those of thirteen" {
+  tab = open_with("Night 0—374—50001—0\nNight 0–374–50001–0\nCirce 978—0—316—55634—7", "")
+  expect counts(tab) == "1 0 2"
+  expect copy_of(tab, "doubtful") == "Line 1 — Night [number left out] — No number"
+  expect copy_of(tab, "request") == "978-0374500016 — Night\n978-0316556347 — Circe"
+}
