@@ -1,7 +1,6 @@
 // Turns a pasted list into entries: one for each book number, and one for each line that has none.
-import codec
-import sha256
 import ./columns { Heading }
+import ./entry_ids
 import ./isbn
 import ./label { Label }
 import ./number { Number }
@@ -11,13 +10,11 @@ import ./shelf_mark
 import ./slips
 import ./spelling { spells }
 
-// A line with more numbers than this is a whole list. No title on it is theirs, and it's too long
-// for each entry to keep a copy.
 const most_numbers_of_one_book = 50
 
 pub type Source = reading_list | holdings
 
-// The reader's decisions are filed under `id`, so it stays the same when other lines come and go.
+// The reader's decisions are filed under `id`, which entry_ids.stet describes.
 // `line` counts from 1, and `start` is where `written` begins in that line's bytes.
 // `is_on_row` is whether the line was read by its columns.
 pub data Entry {
@@ -37,10 +34,24 @@ pub fn read(text: Str, source: Source = :reading_list, heading: Heading? = none)
   // An approval of one entry never counts for another.
   claim have_distinct_ids(result)
 
-  var entries = read_lines(text.lines(), source, heading)
-  finish_ids(edit entries, text)
-  if source is :reading_list and heading is not none { keep_former_ids(edit entries, text) }
+  lines = text.lines()
+  var entries = read_lines(lines, source, heading)
+
+  // Nothing is decided about a holding, so its id needn't outlast a choice of columns.
+  ids = if source is :reading_list and heading is not none {
+    entry_ids.under_heading(entries, read_lines(lines, source, none), text)
+  } else {
+    entry_ids.of(entries, text)
+  }
+
+  for at, id in take ids { entries[at].id = id }
   entries
+}
+
+spec fn have_distinct_ids(entries: [Entry]) -> Bool {
+  every later in 0..entries.size {
+    every earlier in 0..later { entries[earlier].id != entries[later].id }
+  }
 }
 
 // Each entry is written where it says, which on a row is in an ISBN cell. Each intact number that
@@ -104,12 +115,8 @@ pub fn Entry.name(self) -> Text {
   if @label.title.is_empty() { "line {@line}" } else { @label.title }
 }
 
-// An id begins with its line, or with a long one's fingerprint. Returns the names that it may have.
-pub fn names_of_line(text: Str) -> List<Text> {
-  [text.trim(), fingerprint(text.trim()), fingerprint(text)]
-}
-
-pub fn line_name_in(id: Str) -> Str { id.cut('\n').0.trim() }
+// A line with this many numbers is a whole list, so no title on it is theirs.
+pub fn is_whole_list(number_count: Int) -> Bool { number_count > most_numbers_of_one_book }
 
 fn read_lines(lines: [Str], source: Source, heading: Heading?) -> List<Entry> {
   claim are_read_from(result, lines, heading)
@@ -117,7 +124,7 @@ fn read_lines(lines: [Str], source: Source, heading: Heading?) -> List<Entry> {
 
   var entries = List<Entry>()
   for index, line in lines {
-    // No earlier entry is on this line, so each line's ids can be judged alone.
+    // No earlier entry is on this line, so each line's record ids can be judged alone.
     invariant every entry in entries { entry.line <= index }
     invariant if source is :holdings { has_no_record_ids(entries) }
 
@@ -127,7 +134,7 @@ fn read_lines(lines: [Str], source: Source, heading: Heading?) -> List<Entry> {
   entries
 }
 
-// The ids are left unfinished, since they depend on the rest of the list.
+// The ids are left blank, since they depend on the rest of the list.
 pub fn read_line(text: Str, line: Size, source: Source, heading: Heading?) -> List<Entry> {
   claim every entry in result {
     entry.line == line and entry.is_written_in(text) and entry.keeps_to_isbn_cells(text, heading)
@@ -163,22 +170,12 @@ fn read_free_line(text: Str, line: Size, source: Source) -> List<Entry> {
   claim if source is :holdings { has_no_record_ids(result) }
 
   numbers = scan.numbers_in(text)
-  is_a_list = numbers.size > most_numbers_of_one_book
-  words = label.read(if is_a_list { [] } else { scan.parts_between(text, numbers) })
-  if numbers.is_empty() {
-    if words.title.is_empty() or label.is_heading(text) { return [] }
-    return [Entry { id: text.trim(), line, start: 0, written: "", number: :missing, label: words }]
-  }
-
-  line_id = if is_a_list { fingerprint(text.trim()) } else { Text(text.trim()) }
-  wanted(numbers, words, source).map(found => {
-    written = text[found.start..found.end]
-    id = "{line_id}\n{written}"
-    Entry { id, line, start: found.start, written, number: found.number, label: words }
-  })
+  words =
+    label.read(if is_whole_list(numbers.size) { [] } else { scan.parts_between(text, numbers) })
+  if numbers.is_empty() and (words.title.is_empty() or label.is_heading(text)) { return [] }
+  entries_for(wanted(numbers, words, source), words, text, line)
 }
 
-// An id says where its number stands, so that the same digits in another column have another.
 fn read_row(row: Row, text: Str, line: Size, source: Source) -> List<Entry> {
   claim every entry in result { entry.line == line and has_words_of(entry, row) }
   claim every entry in result {
@@ -192,29 +189,31 @@ fn read_row(row: Row, text: Str, line: Size, source: Source) -> List<Entry> {
   claim has_the_intact(result, row.numbers)
   claim if source is :holdings { has_no_record_ids(result) }
 
-  is_a_list = row.numbers.size > most_numbers_of_one_book
-  words = if is_a_list { label.read([]) } else { label.of_row(row.title, row.notes) }
-  if row.numbers.is_empty() {
-    if row.is_blank { return [] }
-    id = "{text}\n"
-    return [
-      Entry { id, line, start: 0, written: "", number: :missing, label: words, is_on_row: true },
-    ]
+  if row.numbers.is_empty() and row.is_blank { return [] }
+  words = if is_whole_list(row.numbers.size) {
+    label.read([])
+  } else {
+    label.of_row(row.title, row.notes)
   }
 
-  line_id = if is_a_list { fingerprint(text) } else { Text(text) }
-  wanted(row.numbers, words, source).map(found => {
+  entries_for(wanted(row.numbers, words, source), words, text, line, is_on_row: true)
+}
+
+// Returns an entry for each of a line's numbers, or just one if it has none.
+fn entries_for(
+  numbers: [Found],
+  label: Label,
+  text: Str,
+  line: Size,
+  is_on_row: Bool = false,
+) -> List<Entry> {
+  if numbers.is_empty() {
+    return [Entry { id: "", line, start: 0, written: "", number: :missing, label, is_on_row }]
+  }
+
+  numbers.map(found => {
     written = text[found.start..found.end]
-    id = "{line_id}\n{written} at {found.start}"
-    Entry {
-      id,
-      line,
-      start: found.start,
-      written,
-      number: found.number,
-      label: words,
-      is_on_row: true,
-    }
+    Entry { id: "", line, start: found.start, written, number: found.number, label, is_on_row }
   })
 }
 
@@ -258,140 +257,4 @@ fn is_worse_copy(number: Number, better: Number) -> Bool {
     (:rounded(rounded), :intact(_, book) | :lost_zeros(_, book)) => rounded.could_be(book)
     else => false
   }
-}
-
-fn finish_ids(edit entries: List<Entry>, text: Str) {
-  claim differ_only_in_ids(entries, old entries) and have_distinct_ids(entries)
-  claim every entry in entries { ends_in_a_count(entry.id) }
-
-  tie_to_list(edit entries, text)
-  tie_to_twins(edit entries)
-  number_repeats(edit entries)
-}
-
-// An entry that would be there without the heading too has the id that it would have then. So a
-// decision from before columns were read still counts, and no choice of columns can move it.
-fn keep_former_ids(edit entries: List<Entry>, text: Str) {
-  proved require have_distinct_ids(entries)
-
-  claim differ_only_in_ids(entries, old entries) and have_distinct_ids(entries)
-
-  var former = read_lines(text.lines(), :reading_list, none)
-  finish_ids(edit former, text)
-  var ids = Map.of(former, entry => (place_of(entry), entry.id))
-  spec was = entries
-  for at in 0..entries.size {
-    invariant differ_only_in_ids(entries, was) and have_distinct_ids(entries[..at])
-    invariant every later in at..entries.size { entries[later].id == was[later].id }
-    invariant every place, id in ids {
-      ends_in_a_count(id)
-        and (every other, rival in ids { other == place or rival != id })
-        and every done in 0..at { entries[done].id != id }
-    }
-
-    invariant every done in 0..at {
-      ends_in_a_count(entries[done].id)
-        or entries[done].id.bytes == was[done].id.bytes + "\nby column"
-    }
-
-    // A former id ends in a count, so a new one is never taken for it.
-    entries[at].id = ids.swap_remove(place_of(entries[at])) else "{entries[at].id}\nby column"
-  }
-}
-
-spec fn ends_in_a_count(id: [u8]) -> Bool { id.size > 0 and id[id.size - 1] is '0'..='9' }
-
-fn place_of(entry: Entry) -> (Size, Size, Text) { (entry.line, entry.start, entry.number.digits()) }
-
-// A rounded number with no title could be another book on another list, so a decision about it
-// holds only for this very text.
-fn tie_to_list(edit entries: List<Entry>, text: Str) {
-  claim differ_only_in_ids(entries, old entries)
-
-  if not entries.any(is_anonymous) { return }
-  list_id = fingerprint(text)
-  for edit entry in entries {
-    if is_anonymous(entry) { entry.id += "\n{list_id}" }
-  }
-}
-
-fn fingerprint(text: Str) -> Text { codec.hex(sha256.sha256(text)) }
-
-fn is_anonymous(entry: Entry) -> Bool {
-  entry.number is :rounded(_) and entry.label.title.is_empty()
-}
-
-// Lines that read the same are told apart only by their order, which shifts when one of them comes
-// or goes. So a decision about one holds only while there are just as many. After that,
-// `twins` drops it.
-fn tie_to_twins(edit entries: List<Entry>) {
-  claim differ_only_in_ids(entries, old entries)
-
-  var counts = Map<Text, Int>()
-  for entry in entries {
-    if has_only_its_title(entry) { counts.get_or_insert(entry.id, 0) += 1 }
-  }
-
-  for edit entry in entries {
-    if counts.get(entry.id) is some(count) and count > 1 { entry.id += "\n{count} alike" }
-  }
-}
-
-fn has_only_its_title(entry: Entry) -> Bool {
-  entry.number is :missing or (entry.number is :rounded(_) and not entry.label.title.is_empty())
-}
-
-// Two entries that read the same may be different books, and each needs its own approval.
-fn number_repeats(edit entries: List<Entry>) {
-  claim differ_only_in_ids(entries, old entries)
-  claim have_distinct_ids(entries)
-  claim every entry in entries { ends_in_a_count(entry.id) }
-
-  spec was = entries
-  var counts = Map<Text, Int>()
-  for at in 0..entries.size {
-    invariant every _, count in counts { count >= 1 }
-    invariant have_distinct_ids(entries[..at])
-    invariant every done in 0..at {
-      any count in 1..=(counts.get(was[done].id) else 0) {
-        is_numbered(entries[done].id, was[done].id, count)
-      }
-    }
-
-    count = (counts.get(entries[at].id) else 0) + 1
-    counts[entries[at].id] = count
-    entries[at].id += "\n{count}"
-  }
-}
-
-spec fn is_numbered(id: [u8], stem: [u8], count: Int) -> Bool {
-  opaque
-  id == stem + "\n" + signed_decimal(count)
-}
-
-proof fn an_id_is_numbered_one_way(
-  id: [u8],
-  stem: [u8],
-  count: Int,
-  other_stem: [u8],
-  other_count: Int,
-) {
-  about is_numbered(id, stem, count), is_numbered(id, other_stem, other_count)
-
-  require is_numbered(id, stem, count) and is_numbered(id, other_stem, other_count)
-
-  claim stem == other_stem and count == other_count
-
-  // A count has no line break in it, so both stems end at the id's last one.
-  prove stem.size == other_stem.size
-}
-
-spec fn have_distinct_ids(entries: [Entry]) -> Bool {
-  every later in 0..entries.size {
-    every earlier in 0..later { entries[earlier].id != entries[later].id }
-  }
-}
-
-spec fn differ_only_in_ids(now: [Entry], was: [Entry]) -> Bool {
-  now.size == was.size and every at, entry in was { now[at] == Entry { ..entry, id: now[at].id } }
 }

@@ -1,7 +1,25 @@
-// Lines that read the same are told apart only by their order. Once an edit may have changed that,
-// their decisions are dropped, so that no later edit can hand one to another line.
+// Twins are lines that read the same. They're told apart only by their order, which shifts when one
+// of them comes or goes, so two things keep a decision from passing from one to another:
+// - `count_alike` goes into their ids, so a decision counts only while there are just as many.
+// - `after_edit` then drops the decision, so that no later edit can bring it back on another line.
 import ./entries { Entry }
+import ./entry_ids
 import ./lists { Decisions }
+
+// Counts the entries that have only a title to go by. `stems` has what each entry's id says so far,
+// which is the same for twins.
+pub fn count_alike(listed: [Entry], stems: [Text]) -> Map<Text, Int> {
+  var alike = Map<Text, Int>()
+  for at, entry in listed {
+    if has_only_its_title(entry) { alike.get_or_insert(stems[at], 0) += 1 }
+  }
+
+  alike
+}
+
+fn has_only_its_title(entry: Entry) -> Bool {
+  entry.number is :missing or (entry.number is :rounded(_) and not entry.label.title.is_empty())
+}
 
 // Returns the decisions that outlast a change of the reading list. `reading` is read from `before`.
 pub fn after_edit(decisions: Decisions, reading: [Entry], before: Str, after: Str) -> Decisions {
@@ -11,8 +29,8 @@ pub fn after_edit(decisions: Decisions, reading: [Entry], before: Str, after: St
   if decisions.is_empty() { return decisions }
   (was, now) = (before.lines(), after.lines())
   disturbed = disturbed_lines(said_by(was), said_by(now))
-  names =
-    Set.of((was + now).filter(line => disturbed.has(line.trim())).flat_map(entries.names_of_line))
+  suspect =
+    entry_ids.on_lines(decisions.keys(), (was + now).filter(line => disturbed.has(line.trim())))
 
   // A number with all its digits keeps its place among its twins if the edit came after it.
   untouched = lines_before_edit(was, now)
@@ -23,7 +41,7 @@ pub fn after_edit(decisions: Decisions, reading: [Entry], before: Str, after: St
   )
 
   var kept = decisions
-  kept.retain((id, _) => safe.has(id) or not names.has(entries.line_name_in(id)))
+  kept.retain((id, _) => safe.has(id) or not suspect.has(id))
   kept
 }
 
