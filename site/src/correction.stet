@@ -3,14 +3,14 @@ import ./desk
 import ./entries { Entry }
 import ./explain
 import ./number { Number }
-import ./scan
+import ./typed_number
 
 pub view Correction(entry: Entry) {
   var typed = ""
   var problem: Text? = none
 
   fn submit() {
-    number = scan.typed_number(@typed)
+    number = typed_number.read(@typed)
     if number.intact_book() is some(book) {
       desk.decide([entry], :typed(book))
     } else {

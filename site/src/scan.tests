@@ -1,5 +1,6 @@
 import ./isbn { Isbn }
 import ./line_helpers { joins_thirteen }
+import ./typed_number
 
 fn digits_in(line: Str) -> List<Text> { numbers_in(line).map(found => found.number.digits()) }
 
@@ -159,16 +160,6 @@ test "zeros that a spreadsheet put back count as lost digits" {
   expect digits_in(line) == ["978033???????"]
 }
 
-test "a typed number keeps its last zeros only if it has hyphens of its own" {
-  hyphenated = each("978-0-33-000000-0", "ISBN-13: 978\u{2011}0330000000", "978-0 33 000000 0")
-  expect typed_number(hyphenated).intact_book() == "9780330000000"
-  expect typed_number("978—0330000000").intact_book() == "9780330000000"
-  expect typed_number("978-0-14-000000-0") == :bad_check("9780140000000")
-  for typed in ["ISBN-13: 9780330000000", "978 0 33 000000 0", "ISBN-13 9.78033E+12", "385476000"] {
-    expect typed_number(typed) is :rounded(_)
-  }
-}
-
 test "a hyphenated number with a digit too few or too many is still found" {
   expect digits_in("978-0-14-14395-8") == ["978014143958"]
   expect digits_in("978-0-14-1439551-8") == ["97801414395518"]
@@ -298,7 +289,7 @@ test "thirteen digits from 978 or 979 are one number, whatever spaces and dashes
     }
 
     if not digits.ends_with("0000") {
-      expect digits_in(written) == [digits] and typed_number(written).digits() == digits
+      expect digits_in(written) == [digits] and typed_number.read(written).digits() == digits
     }
   }
 }

@@ -26,6 +26,8 @@ pub const blanks: List<Text> = spaces + [
 
 pub const gaps: List<Text> = blanks + dashes
 
+pub fn has_any(text: Str, marks: [Text]) -> Bool { marks.any(mark => text.contains(mark)) }
+
 // After a space, an exponent needs its plus sign, since "E45" may be a shelf.
 pub fn begins_with_exponent(text: [u8]) -> Bool {
   exponents.any(mark => has_digit_after(text, mark))
