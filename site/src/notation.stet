@@ -2,7 +2,7 @@
 // begins with, and the text that follows. What stands around a number is for scan.stet to judge.
 import ./isbn
 import ./number { Number }
-import ./spelling { always_ends_cell, digits_of, gaps, hyphens, spaces, spells }
+import ./spelling { always_ends_cell, digits_of, gaps, hyphens, plain_spaces, spells }
 
 // An old ISBN begins with three zeros at most, and a barcode scanner adds five digits to a new one.
 const fewest_digits = 7
@@ -70,7 +70,7 @@ fn read_grouped(text: Str) -> (Number, Str)? {
     invariant passes_over(text, groups.join(""), rest)
 
     after_hyphen = strip_mark(rest, hyphens)
-    (group, after_group) = cut_group(after_hyphen else strip_mark(rest, spaces) else "")
+    (group, after_group) = cut_group(after_hyphen else strip_mark(rest, plain_spaces) else "")
     is_first_space = after_hyphen is none and not has_spaces
     if not can_join(groups.join(""), group, is_first_space) { return longest }
 

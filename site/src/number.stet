@@ -16,9 +16,9 @@ pub type Number =
   | rounded(Rounded)
   | missing
 
-pub fn from_digits(digits: Str, has_hyphens: Bool = false) -> Number {
-  spec looks_filled_in = (not has_hyphens and digits.ends_with("0000"))
-    or (not has_hyphens and digits.size < 10 and digits.ends_with("000"))
+pub fn from_digits(digits: Str, has_hyphen_or_dash: Bool = false) -> Number {
+  spec looks_filled_in = (not has_hyphen_or_dash and digits.ends_with("0000"))
+    or (not has_hyphen_or_dash and digits.size < 10 and digits.ends_with("000"))
     or (digits.size == 13 and digits.ends_with("0000000"))
   claim (result is :rounded(_)) == looks_filled_in
   claim result.intact_book() == (if looks_filled_in { none } else { isbn.parse(digits) })
@@ -33,7 +33,7 @@ pub fn from_digits(digits: Str, has_hyphens: Bool = false) -> Number {
     else => result.shown() == digits.bytes
   }
 
-  if not has_telltale_zeros(digits, has_hyphens) { return at_face_value(digits) }
+  if not has_telltale_zeros(digits, has_hyphen_or_dash) { return at_face_value(digits) }
   kept = digits.trim_end_chars(zero)
   :rounded(Rounded { kept, lost: digits.size - kept.size })
 }
@@ -41,8 +41,8 @@ pub fn from_digits(digits: Str, has_hyphens: Bool = false) -> Number {
 // A spreadsheet that has saved 9.78014E+12 shows it later as 9780140000000, or in its ISBN format
 // as 978-0-14-000000-0, and 3.85476E+08 as 385476000. One such number in ten passes its check by
 // luck, while few real ones end in so many zeros.
-fn has_telltale_zeros(digits: Str, has_hyphens: Bool) -> Bool {
-  if has_hyphens { return digits.size == 13 and digits.ends_with("0000000") }
+fn has_telltale_zeros(digits: Str, has_hyphen_or_dash: Bool) -> Bool {
+  if has_hyphen_or_dash { return digits.size == 13 and digits.ends_with("0000000") }
   digits.ends_with(if digits.size < 10 { "000" } else { "0000" })
 }
 

@@ -15,12 +15,12 @@ test "a number that was filled in with zeros isn't trusted, even if it passes it
   expect from_digits("9780330000000") == :rounded(Rounded { kept: "978033", lost: 7 })
   expect from_scientific("978033", 13).digits() == "978033???????"
   expect from_scientific("9780330000000", 13).digits() == "978033???????"
-  expect from_digits("9780330000000", has_hyphens: true).digits() == "978033???????"
+  expect from_digits("9780330000000", has_hyphen_or_dash: true).digits() == "978033???????"
   expect from_digits("385476000") == :rounded(Rounded { kept: "385476", lost: 3 })
 }
 
 test "a number with one zero fewer than it takes is read as it's written" {
-  (digits, has_hyphens) = each(
+  (digits, has_hyphen_or_dash) = each(
     ("385475700", false),
     ("0385476000", false),
     ("9780141437000", false),
@@ -28,7 +28,7 @@ test "a number with one zero fewer than it takes is read as it's written" {
     ("0380000000", true),
     ("9780335000000", true),
   )
-  expect from_digits(digits, has_hyphens).digits() == digits
+  expect from_digits(digits, has_hyphen_or_dash).digits() == digits
 }
 
 test "scientific notation that shows every digit has lost nothing" {

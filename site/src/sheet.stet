@@ -150,24 +150,12 @@ fn read_row(text: Str, spans: [Span], heading: Heading) -> Row {
   row
 }
 
-// The scanner lets a number have any comma that's in it, if it sees that tabs divide the cells.
 fn numbers_in_cell(written: Str, divider: Divider) -> List<Found> {
   claim every found in result {
     found.is_written_in(written) and shelf_mark.are_outside(written, found.start, found.end)
   }
 
-  if divider != '\t' { return scan.numbers_in(written) }
-  tabbed = "{written}\t"
-  numbers = scan.numbers_in(tabbed)
-
-  // The tab is part of no number, and of no shelf mark.
-  prove every found in numbers { found.end <= written.size }
-  prove every found in numbers { found.is_written_in(written) }
-  prove every at in 0..written.size {
-    shelf_mark.end_of(written, at) == shelf_mark.end_of(tabbed, at)
-  }
-
-  numbers
+  scan.numbers_in(written, is_between_tabs: divider == '\t')
 }
 
 fn words_around(written: Str, numbers: [Found]) -> List<Text> {

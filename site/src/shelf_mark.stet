@@ -1,5 +1,5 @@
 // What a shelf mark is, such as the 940.5318092 of "940.5318092 WIE".
-import ./spelling { exponents, hyphens, spaces }
+import ./spelling { exponents, hyphens, plain_spaces }
 
 const digit = ascii_set("0123456789")
 
@@ -45,7 +45,7 @@ pub fn is_in(text: [u8]) -> Bool {
 pub fn is_whole(text: [u8]) -> Bool {
   end = end_of(text, 0) else return false
   end == text.size
-    or spaces.any(space => text[end..].strip_prefix(space) is some(year) and is_year(year))
+    or plain_spaces.any(space => text[end..].strip_prefix(space) is some(year) and is_year(year))
 }
 
 fn is_year(text: [u8]) -> Bool { text.size == 4 and text.all(byte => byte.is_digit()) }

@@ -1,13 +1,13 @@
 // What it means for a piece of text to spell a number. The scanner is proved against this.
 import ./number { Number }
 
-// Word processors and web pages bring their own hyphens and spaces.
+// Word processors and web pages bring their own hyphens and spaces. Any ISBN may have one of these
+// between two of its groups.
 pub const hyphens: List<Text> = ["-", "\u{2010}", "\u{2011}", "\u{2012}", "\u{2013}", "\u{2212}"]
-pub const spaces: List<Text> = [" ", "\u{a0}", "\u{2009}", "\u{202f}"]
-pub const exponents: List<Text> = ["E", "e", "E+", "e+", "E-", "e-"]
+pub const plain_spaces: List<Text> = [" ", "\u{a0}", "\u{2009}", "\u{202f}"]
 
-// Among thirteen digits that begin with 978 or 979, there may be any run of these gaps.
-pub const dashes: List<Text> = hyphens + [
+// Among thirteen digits that begin with 978 or 979, there may be any run of these wider sets.
+pub const hyphens_and_dashes: List<Text> = hyphens + [
   "\u{ad}",
   "\u{2014}",
   "\u{2015}",
@@ -19,19 +19,23 @@ pub const dashes: List<Text> = hyphens + [
   "\u{ff0d}",
 ]
 
-pub const blanks: List<Text> = spaces + [
+pub const all_spaces: List<Text> = plain_spaces + [
   "\u{2000}", "\u{2001}", "\u{2002}", "\u{2003}", "\u{2004}", "\u{2005}", "\u{2006}", "\u{2007}",
   "\u{2008}", "\u{200a}", "\u{200b}", "\u{205f}", "\u{3000}",
 ]
 
-pub const gaps: List<Text> = blanks + dashes
+pub const gaps: List<Text> = all_spaces + hyphens_and_dashes
+
+pub const exponents: List<Text> = ["E", "e", "E+", "e+", "E-", "e-"]
 
 pub fn has_any(text: Str, marks: [Text]) -> Bool { marks.any(mark => text.contains(mark)) }
 
 // After a space, an exponent needs its plus sign, since "E45" may be a shelf.
 pub fn begins_with_exponent(text: [u8]) -> Bool {
   exponents.any(mark => has_digit_after(text, mark))
-    or spaces.any(space => has_digit_after(text, "{space}E+") or has_digit_after(text, "{space}e+"))
+    or plain_spaces.any(
+      space => has_digit_after(text, "{space}E+") or has_digit_after(text, "{space}e+")
+    )
 }
 
 fn has_digit_after(text: [u8], mark: Str) -> Bool {

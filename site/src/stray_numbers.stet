@@ -3,7 +3,7 @@
 import unicode
 import ./scan { Found }
 import ./shelf_mark
-import ./spelling { spaces }
+import ./spelling { plain_spaces }
 
 // This is an old ISBN that has lost a digit. A date, or a span of years, has one fewer.
 const fewest_digits = 9
@@ -75,7 +75,7 @@ spec fn ends_row(chars: [Char], at: Int) -> Bool {
   ends_number(chars[at]) or (at > 0 and chars[at - 1] == ',' and is_space(chars[at]))
 }
 
-fn is_space(c: Char) -> Bool { spaces.has("{c}") }
+fn is_space(c: Char) -> Bool { plain_spaces.has("{c}") }
 
 // Whether a stretch's digits, from the first to the last, are just a shelf mark and any year.
 fn is_shelf_mark(stretch: [Char]) -> Bool {
@@ -88,7 +88,7 @@ fn is_shelf_mark(stretch: [Char]) -> Bool {
 // for the start of an author's name, as in "320.54092 X".
 fn runs_on(stretch: [Char], after: [Char]) -> Bool {
   last = stretch.last() else return false
-  if begins_with_check_x(after) { return not spaces.has("{last}") }
+  if begins_with_check_x(after) { return not plain_spaces.has("{last}") }
   last.is_digit() and shelf_mark.goes_on(Text.from_chars(after[..min(3, after.size)]))
 }
 
