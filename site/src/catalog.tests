@@ -1,3 +1,5 @@
+import ./free_line
+
 const holdings = """
   Emma\t0141439580
   Emma (second copy)\t978-0-14-143958-7
@@ -17,9 +19,9 @@ test "a book that's listed in both forms is held once, and a damaged number isn'
 
 test "a title is found even if its number is no use" {
   catalog = Catalog(holdings)
-  expect catalog.rows_titled(label.read(["emma"])).map(row => row.line) == [1, 2]
-  expect catalog.rows_titled(label.read(["Beloved"])).map(row => row.line) == [6]
-  expect catalog.rows_titled(label.read([each("Jane", "Persuasion", "")])) == []
+  expect catalog.rows_titled(free_line.label_of(["emma"])).map(row => row.line) == [1, 2]
+  expect catalog.rows_titled(free_line.label_of(["Beloved"])).map(row => row.line) == [6]
+  expect catalog.rows_titled(free_line.label_of([each("Jane", "Persuasion", "")])) == []
 }
 
 test "the books that fit a rounded number are found by either form" {

@@ -54,3 +54,10 @@ test "choices count only for a heading with the same names" {
   expect roles_of("Title;Author;Number", chosen) == "Title Note Ignore"
   expect roles_of("Title;Author;Standard No.;", chosen) == "Title Note Ignore Ignore"
 }
+
+test "a line that names columns is known by a whole cell" {
+  expect names_columns(
+    each("Book\tAuthor\tISBN-13", "title,author", "ISBN", "Month,Host,Title,ISBN")
+  )
+  expect not names_columns(each("Emma (no ISBN)", "Title - Emma", "Book"))
+}

@@ -1,6 +1,7 @@
 // Turns a pasted list into entries: one for each book number, and one for each line that has none.
 import ./columns { Heading }
 import ./entry_ids
+import ./free_line
 import ./isbn
 import ./label { Label }
 import ./number { Number }
@@ -161,7 +162,7 @@ pub fn read_line(text: Str, line: Size, source: Source, heading: Heading?) -> Li
 
 spec fn has_words_of(entry: Entry, row: Row) -> Bool {
   entry.label
-    == if row.numbers.size > 50 { label.read([]) } else { label.of_row(row.title, row.notes) }
+    == if row.numbers.size > 50 { label.blank } else { label.of_row(row.title, row.notes) }
 }
 
 fn read_free_line(text: Str, line: Size, source: Source) -> List<Entry> {
@@ -170,9 +171,13 @@ fn read_free_line(text: Str, line: Size, source: Source) -> List<Entry> {
   claim if source is :holdings { has_no_record_ids(result) }
 
   numbers = scan.numbers_in(text)
-  words =
-    label.read(if is_whole_list(numbers.size) { [] } else { scan.parts_between(text, numbers) })
-  if numbers.is_empty() and (words.title.is_empty() or label.is_heading(text)) { return [] }
+  words = if is_whole_list(numbers.size) {
+    label.blank
+  } else {
+    free_line.label_of(scan.parts_between(text, numbers))
+  }
+
+  if numbers.is_empty() and (words.title.is_empty() or columns.names_columns(text)) { return [] }
   entries_for(wanted(numbers, words, source), words, text, line)
 }
 
@@ -191,7 +196,7 @@ fn read_row(row: Row, text: Str, line: Size, source: Source) -> List<Entry> {
 
   if row.numbers.is_empty() and row.is_blank { return [] }
   words = if is_whole_list(row.numbers.size) {
-    label.read([])
+    label.blank
   } else {
     label.of_row(row.title, row.notes)
   }

@@ -1,4 +1,9 @@
+import ./free_line
 import ./isbn
+import ./label { Label }
+
+// Reads a free line, in which a # stands for where a number was.
+pub fn label_on(line: Str) -> Label { free_line.label_of(line.split_text("#")) }
 
 // Whether thirteen digits that begin a cell with 978 or 979 reach over a " - " into another.
 pub fn joins_thirteen(line: Str) -> Bool {

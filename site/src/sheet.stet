@@ -1,9 +1,9 @@
 // Reads the lines under a heading by their columns.
 import ./cells { Divider, Span }
 import ./columns { Heading, Role }
-import ./label
 import ./scan { Found }
 import ./shelf_mark
+import ./wording
 
 // A free line is read as if the list had no heading.
 pub type Line = free | passed_over | row(Row)
@@ -105,8 +105,8 @@ pub fn misfits(text: Str, heading: Heading) -> List<Size> {
 
 fn repeats(heading: Heading, text: Str, spans: [Span]) -> Bool {
   for at, span in spans {
-    name = label.column_name(text[span.start..span.end])
-    if name != label.column_name(heading.columns[at].name) { return false }
+    name = columns.name_in(text[span.start..span.end])
+    if name != columns.name_in(heading.columns[at].name) { return false }
   }
 
   true
@@ -159,7 +159,7 @@ fn numbers_in_cell(written: Str, divider: Divider) -> List<Found> {
 }
 
 fn words_around(written: Str, numbers: [Found]) -> List<Text> {
-  label.with_words(scan.parts_between(written, numbers).map(part => Text(part)))
+  wording.tidy_pieces(scan.parts_between(written, numbers).map(part => Text(part)))
 }
 
 fn moved(found: Found, by: Size) -> Found {
