@@ -1,8 +1,8 @@
 // The borrowing list and the purchase suggestions.
 import icons { Icon }
 import extra/data_table { column }
-import widgets/toasts
 import ./before_you_ask { BeforeYouAsk }
+import ./copy_button { CopyButton }
 import ./desk
 import ./exports
 import ./isbn
@@ -51,17 +51,6 @@ view BookList(title: Str, about: Str, empty: Str, rows: List<Row>, children: vie
 }
 
 view ExportButtons(title: Str, rows: List<Row>) {
-  action copy_list() {
-    skip if running
-
-    books = rows.size.with_noun("book", "books")
-    if await Clipboard.write(exports.as_text(rows)) {
-      toasts.show("Copied {books}.", kind: :success)
-    } else {
-      toasts.show("This browser wouldn't copy the list. Try downloading it.", kind: :error)
-    }
-  }
-
   fn download() {
     name = "{title.lower_ascii().replace(" ", "-")}.csv"
     Files.download(Files.from_bytes(name, "text/csv", exports.as_csv(rows)))
@@ -69,9 +58,11 @@ view ExportButtons(title: Str, rows: List<Row>) {
 
   <div class="row">
     <button on.click={download()}><Icon name={icons.download}/>"Download CSV"</button>
-    <button class="primary" on.click={copy_list()}>
-      <Icon name={icons.clipboard}/>"Copy list"
-    </button>
+    <CopyButton
+      text={() => exports.as_text(rows)}
+      count={rows.size.with_noun("book", "books")}
+      advice="Try downloading it."
+    />
   </div>
 }
 

@@ -5,4 +5,4 @@
 }
 
 /* Where the two buttons don't fit side by side, each fills its line. */
-.row > button { flex-grow: 1 }
+.row > :global(button) { flex-grow: 1 }

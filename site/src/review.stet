@@ -1,7 +1,6 @@
 // The entries that need another look.
-import icons { Icon }
-import widgets/toasts
 import ./card { Card }
+import ./copy_button { CopyButton }
 import ./desk
 import ./exports
 import ./zeros
@@ -53,18 +52,10 @@ view CopyList() {
   // Both lists and every decision are kept in storage, so copying can change none of them.
   claim never uses Storage
 
-  action copy_list() {
-    skip if running
-
-    count = desk.sorted.doubtful.size.with_noun("entry", "entries")
-    if await Clipboard.write(exports.doubtful_as_text(desk.sorted.doubtful)) {
-      toasts.show("Copied {count}.", kind: :success)
-    } else {
-      toasts.show("This browser wouldn't copy the list.", kind: :error)
-    }
-  }
-
-  <button class="primary" on.click={copy_list()}><Icon name={icons.clipboard}/>"Copy list"</button>
+  <CopyButton
+    text={() => exports.doubtful_as_text(desk.sorted.doubtful)}
+    count={desk.sorted.doubtful.size.with_noun("entry", "entries")}
+  />
 }
 
 view Progress() {

@@ -98,4 +98,7 @@ test "the button stays clear of the one for zeros, and on the screen" {
   button = tab.bounding_box("Copy list")
   expect button.x > zeros.x + zeros.width or button.y > zeros.y + zeros.height
   expect button.x + button.width <= F64(width) and button.height == zeros.height
+
+  // On a line of its own, each button fills it.
+  expect (button.width == zeros.width) == (width == 340)
 }
