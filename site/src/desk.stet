@@ -74,28 +74,26 @@ pub fn set_holdings(text: Str) {
   forget_stale_choices()
 }
 
-// A list's choices start afresh when its heading changes, even if that's later changed back.
 fn forget_stale_choices() {
-  if is_stale(@saved_reading_columns.value, @reading_heading) { @saved_reading_columns.set([]) }
-  if is_stale(@saved_holdings_columns.value, @holdings_heading) { @saved_holdings_columns.set([]) }
+  forget_if_stale(@saved_reading_columns, @reading_heading)
+  forget_if_stale(@saved_holdings_columns, @holdings_heading)
 }
 
-fn is_stale(chosen: Columns, heading: Heading?) -> Bool {
-  not chosen.is_empty() and heading?.columns != chosen
+// A list's choices start afresh when its heading changes, even if that's later changed back.
+fn forget_if_stale(saved: storage.slot<Columns>, heading: Heading?) {
+  if not saved.value.is_empty() and heading?.columns != saved.value { saved.set([]) }
 }
 
 pub fn choose(list: Source, column: Size, role: Role) {
   withdraw_undo()
   match list {
-    :reading_list => {
-      heading = @reading_heading else return
-      @saved_reading_columns.set(columns.choose(heading.columns, column, role))
-    }
-    :holdings => {
-      heading = @holdings_heading else return
-      @saved_holdings_columns.set(columns.choose(heading.columns, column, role))
-    }
+    :reading_list => save_choice(@saved_reading_columns, @reading_heading, column, role)
+    :holdings => save_choice(@saved_holdings_columns, @holdings_heading, column, role)
   }
+}
+
+fn save_choice(saved: storage.slot<Columns>, heading: Heading?, column: Size, role: Role) {
+  if heading is some(found) { saved.set(columns.choose(found.columns, column, role)) }
 }
 
 // Someone who presses Tab to reach Undo types a tab in the box that she's in.
