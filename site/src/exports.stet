@@ -29,16 +29,8 @@ pub fn as_csv(rows: [Row]) -> Text {
 // Both exports say just this about a book.
 fn cells(row: Row) -> List<Text> {
   claim result.size == 4 and result[0] == isbn.printed(row.book)
-  claim every at in 1..result.size { stray_numbers.has_none(result[at].char_list()) }
-  claim if stray_numbers.has_few_digits(row.title.char_list())
-      and not stray_numbers.has_scientific(row.title) {
-    result[1].char_list() == row.title.char_list()
-  }
-
   claim every at, text in [row.title, row.details, row.at_library] {
-    if stray_numbers.is_harmless(text.char_list()) and not stray_numbers.has_scientific(text) {
-      result[at + 1].char_list() == text.char_list()
-    }
+    is_cleared(text, result[at + 1])
   }
 
   [isbn.printed(row.book), cleared(row.title), cleared(row.details), cleared(row.at_library)]
@@ -57,12 +49,9 @@ fn doubtful_line(entry: Entry) -> Text {
 
 // A card shows its damaged number after these, but only a valid number may leave the page.
 fn doubtful_words(label: Label) -> List<Text> {
-  claim result.size == 2 and every part in result { stray_numbers.has_none(part.char_list()) }
-  claim every at, text in [label.title, label.details] {
-    if stray_numbers.is_harmless(text.char_list()) and not stray_numbers.has_scientific(text) {
-      result[at].char_list() == text.char_list()
-    }
-  }
+  claim result.size == 2
+    and is_cleared(label.title, result[0])
+    and is_cleared(label.details, result[1])
 
   [cleared(label.title), cleared(label.details)]
 }
@@ -75,4 +64,18 @@ pub proof fn a_damaged_number_stays_on_its_card(entry: Entry, other: Entry) {
   claim doubtful_line(entry) == doubtful_line(other)
 }
 
-fn cleared(text: Str) -> Text { stray_numbers.remove(stray_numbers.remove_scientific(text)) }
+// Every title and note goes through this on its way out.
+fn cleared(text: Str) -> Text {
+  claim is_cleared(text, result)
+
+  stray_numbers.remove(stray_numbers.remove_scientific(text))
+}
+
+// What's exported has no stray number, and a text that had nothing like one is exported as it is.
+spec fn is_cleared(text: Str, exported: Str) -> Bool {
+  chars = text.char_list()
+  is_innocent = (stray_numbers.has_few_digits(chars) or stray_numbers.is_harmless(chars))
+    and not stray_numbers.has_scientific(text)
+  stray_numbers.has_none(exported.char_list())
+    and (not is_innocent or exported.char_list() == chars)
+}

@@ -124,7 +124,7 @@ fn remove_from(chars: [Char]) -> List<Char> {
         and chars[kept.size + end..] == rest[end..]
     }
 
-    piece = cleared(rest[..end], rest[end..])
+    piece = remove_from_stretch(rest[..end], rest[end..])
     proof none_across_an_end(kept, piece)
     kept.append(piece)
     proof none_with_an_end(kept, rest[end])
@@ -137,7 +137,7 @@ fn remove_from(chars: [Char]) -> List<Char> {
     is_stretch(chars, kept.size, chars.size) and chars[kept.size..] == rest
   }
 
-  last = cleared(rest, [])
+  last = remove_from_stretch(rest, [])
   proof none_across_an_end(kept, last)
   kept + last
 }
@@ -155,7 +155,7 @@ fn first_end(chars: [Char]) -> Size? {
 }
 
 // `stretch` has only digits, spaces and marks. Those around its number are kept.
-fn cleared(stretch: [Char], after: [Char]) -> List<Char> {
+fn remove_from_stretch(stretch: [Char], after: [Char]) -> List<Char> {
   proved require is_stretch(stretch, 0, stretch.size)
 
   claim has_none(result)
