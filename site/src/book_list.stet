@@ -6,7 +6,7 @@ import ./copy_button { CopyButton }
 import ./desk
 import ./exports
 import ./isbn
-import ./listing { Row }
+import ./listing { BookRow }
 
 const usual_page_size = 25
 
@@ -30,7 +30,7 @@ pub view RequestList() {
   </BookList>
 }
 
-view BookList(title: Str, about: Str, empty: Str, rows: List<Row>, children: view()) {
+view BookList(title: Str, about: Str, empty: Str, rows: List<BookRow>, children: view()) {
   <section class="stack">
     <header class="panel-header">
       <hgroup><h2>{title}</h2><p>{about}</p></hgroup>
@@ -50,7 +50,7 @@ view BookList(title: Str, about: Str, empty: Str, rows: List<Row>, children: vie
   </section>
 }
 
-view ExportButtons(title: Str, rows: List<Row>) {
+view ExportButtons(title: Str, rows: List<BookRow>) {
   fn download() {
     name = "{title.lower_ascii().replace(" ", "-")}.csv"
     Files.download(Files.from_bytes(name, "text/csv", exports.as_csv(rows)))
@@ -66,7 +66,7 @@ view ExportButtons(title: Str, rows: List<Row>) {
   </div>
 }
 
-view BookTable(title: Str, rows: List<Row>) {
+view BookTable(title: Str, rows: List<BookRow>) {
   live columns = [
     column("title", "Title", cell_class: "wrap"),
     column("book", "ISBN-13"),
@@ -87,7 +87,7 @@ view BookTable(title: Str, rows: List<Row>) {
   if rows.size > usual_page_size or @table.page_count > 1 { <data_table.Footer table={@table}/> }
 }
 
-view Cell(row: Row, field: Str) {
+view Cell(row: BookRow, field: Str) {
   match field {
     "title" => <span>
       <span class="title">

@@ -3,9 +3,9 @@ import ./guesses { Guess, Repair }
 import ./number { Number }
 
 // One digit as it was written, above the same digit after a repair. Either may be a space.
-pub data Column { was: Char, now: Char }
+pub data DigitPair { was: Char, now: Char }
 
-pub fn compare(number: Number, guess: Guess) -> List<Column> {
+pub fn compare(number: Number, guess: Guess) -> List<DigitPair> {
   written = number.digits()
   (was, now) = match guess.repair {
     :insert(at) => (with_gap(written, at), guess.digits)
@@ -15,7 +15,7 @@ pub fn compare(number: Number, guess: Guess) -> List<Column> {
 
   width = max(was.size, now.size)
   (top, bottom) = (was.pad_start(width), now.pad_start(width))
-  List.filled_by(width, at => Column { was: Char(top[at]), now: Char(bottom[at]) })
+  List.filled_by(width, at => DigitPair { was: Char(top[at]), now: Char(bottom[at]) })
 }
 
 fn with_gap(digits: Str, at: Size) -> Text { "{digits[..at]} {digits[at..]}" }

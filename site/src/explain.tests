@@ -4,8 +4,8 @@ import ./isbn
 
 fn compared(written: Str) -> (Text, Text) {
   entry = entries.read(written)[0]
-  columns = compare(entry.number, guesses.for_entry(entry, Catalog("9780141439587"))[0])
-  (columns.map(column => "{column.was}").join(""), columns.map(column => "{column.now}").join(""))
+  pairs = compare(entry.number, guesses.for_entry(entry, Catalog("9780141439587"))[0])
+  (pairs.map(pair => "{pair.was}").join(""), pairs.map(pair => "{pair.now}").join(""))
 }
 
 test "each digit is lined up with what it becomes" {
@@ -34,7 +34,7 @@ test "any text at all can be read, guessed at and explained" (
   for entry in entries.read(text) {
     expect not damage(entry.number).is_empty()
     for guess in guesses.for_entry(entry, catalog) {
-      shown = compare(entry.number, guess).map(column => "{column.now}").join("")
+      shown = compare(entry.number, guess).map(pair => "{pair.now}").join("")
       expect isbn.parse(shown.replace(" ", "")) == guess.book
     }
   }

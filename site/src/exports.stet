@@ -4,20 +4,20 @@ import ./entries { Entry }
 import ./explain
 import ./isbn
 import ./label { Label }
-import ./listing { Row }
+import ./listing { BookRow }
 import ./stray_numbers
 
 // Returns a line for each book, to paste into a message or a library's form.
-pub fn as_text(rows: [Row]) -> Text { rows.map(line).join("\n") }
+pub fn as_text(rows: [BookRow]) -> Text { rows.map(line).join("\n") }
 
-fn line(row: Row) -> Text {
+fn line(row: BookRow) -> Text {
   claim result.starts_with(isbn.printed(row.book))
 
   all = cells(row)
   all[0] + all[1..].filter(note => not note.is_empty()).map(note => " — {note}").join("")
 }
 
-pub fn as_csv(rows: [Row]) -> Text {
+pub fn as_csv(rows: [BookRow]) -> Text {
   var writer = csv.Writer.for_people(',')
   writer.write_row(["ISBN", "Title", "Details", "At the library"])
   for row in rows { writer.write_row(cells(row)) }
@@ -27,7 +27,7 @@ pub fn as_csv(rows: [Row]) -> Text {
 }
 
 // Both exports say just this about a book.
-fn cells(row: Row) -> List<Text> {
+fn cells(row: BookRow) -> List<Text> {
   claim result.size == 4 and result[0] == isbn.printed(row.book)
   claim every at, text in [row.title, row.details, row.at_library] {
     is_cleared(text, result[at + 1])

@@ -43,7 +43,7 @@ fn exported(
   reading: Str,
   decisions: Decisions,
   catalog: Catalog,
-  write: fn([Row]) -> Text,
+  write: fn([BookRow]) -> Text,
 ) -> List<Text> {
   sorted = lists.sort(entries.read(reading), decisions, catalog)
   rows = listing.rows(sorted.borrow, decisions, catalog)
@@ -78,7 +78,7 @@ test "approving each first guess recovers every held book, whatever befell it" (
     == expected.map(book => Text(book)).sorted()
 }
 
-fn to_borrow(reading: Str, holdings: Str) -> List<Row> {
+fn to_borrow(reading: Str, holdings: Str) -> List<BookRow> {
   catalog = Catalog(holdings, columns.heading_of(holdings))
   listed = entries.read(reading, heading: columns.heading_of(reading))
   listing.rows(lists.sort(listed, Map(), catalog).borrow, Map(), catalog)
@@ -104,7 +104,7 @@ test "a damaged number that the scanner can't see isn't exported, from any cell 
 }
 
 test "a title can't run as a formula" {
-  row = Row {
+  row = BookRow {
     book: books[0],
     title: "@SUM(1)",
     details: "",

@@ -8,7 +8,7 @@ import ./lists { Books, Decisions }
 import ./shelf_mark
 
 // `at_library` is what the holdings say about the book, such as its shelf mark.
-pub data Row {
+pub data BookRow {
   key book: Isbn,
   title: Text,
   details: Text,
@@ -17,9 +17,9 @@ pub data Row {
   is_repaired: Bool,
 }
 
-pub Row is fields.Fields
+pub BookRow is fields.Fields
 
-pub fn rows(books: Books, decisions: Decisions, catalog: Catalog) -> List<Row> {
+pub fn rows(books: Books, decisions: Decisions, catalog: Catalog) -> List<BookRow> {
   claim result.map(row => row.book) == books.keys()
   claim every row in result {
     books.get(row.book) is some(named) and has_its_own_title(row, named, catalog)
@@ -34,7 +34,7 @@ pub fn rows(books: Books, decisions: Decisions, catalog: Catalog) -> List<Row> {
 
 // A book has the title and notes of an entry that names it. If none has a title, it has the
 // library's, if any, and the notes of one that has some.
-spec fn has_its_own_title(row: Row, named: [Entry], catalog: Catalog) -> Bool {
+spec fn has_its_own_title(row: BookRow, named: [Entry], catalog: Catalog) -> Bool {
   if any entry in named { entry.label.title != "" } {
     row.title != "" and any entry in named {
       entry.label.title == row.title and entry.label.details == row.details
@@ -50,19 +50,19 @@ spec fn has_its_own_title(row: Row, named: [Entry], catalog: Catalog) -> Bool {
 }
 
 // A row has all the library's notes, and its title too if there's a shelf mark in that.
-spec fn says_where_it_is(row: Row, held: Label) -> Bool {
+spec fn says_where_it_is(row: BookRow, held: Label) -> Bool {
   has_mark = any at in 0..held.title.size { shelf_mark.end_of(held.title, at) is not none }
   row.at_library.ends_with(held.details)
     and (not has_mark or row.title == held.title or row.at_library.starts_with(held.title))
 }
 
-fn row(book: Isbn, named: [Entry], decisions: Decisions, catalog: Catalog) -> Row {
+fn row(book: Isbn, named: [Entry], decisions: Decisions, catalog: Catalog) -> BookRow {
   claim result.book == book and has_its_own_title(result, named, catalog)
 
   own = copy named.first_where(entry => not entry.label.title.is_empty())?.label
   noted = copy named.first_where(entry => not entry.label.details.is_empty())?.label
   held = catalog.row_for(book)?.label
-  Row {
+  BookRow {
     book,
     title: own?.title else held?.title else "",
     details: own?.details else noted?.details else "",

@@ -14,7 +14,7 @@ pub type Decisions = Map<Text, Decision>
 // Each book has the entries that name it. Since a book is a key, it can't be listed twice.
 pub type Books = Map<Isbn, List<Entry>>
 
-pub data Lists { borrow: Books, request: Books, doubtful: List<Entry>, set_aside: List<Entry> }
+pub data Lists { borrow: Books, request: Books, doubtful: List<Entry> }
 
 pub fn sort(entries: [Entry], decisions: Decisions, catalog: Catalog) -> Lists {
   claim every book: Isbn {
@@ -43,12 +43,6 @@ pub fn sort(entries: [Entry], decisions: Decisions, catalog: Catalog) -> Lists {
   claim result.doubtful == entries.filter(
     entry => entry.number is not :intact(_, _) and decisions.get(entry.id) is none
   )
-  claim result.set_aside == entries.filter(entry => decisions.get(entry.id) is some(:set_aside))
-
-  // Nobody is asked to look again at an entry that's settled.
-  claim every entry in result.doubtful {
-    book_of(entry, decisions) is none and not result.set_aside.has(entry)
-  }
 
   var borrow: Books = Map(), request: Books = Map()
   for at, entry in entries {
@@ -70,8 +64,7 @@ pub fn sort(entries: [Entry], decisions: Decisions, catalog: Catalog) -> Lists {
 
   doubtful =
     entries.filter(entry => entry.number.intact_book() is none and not decisions.has(entry.id))
-  set_aside = entries.filter(entry => decisions.get(entry.id) == :set_aside)
-  Lists { borrow, request, doubtful, set_aside }
+  Lists { borrow, request, doubtful }
 }
 
 // Returns the saved decisions that count. Only a holding can vouch that a rounded number's lost

@@ -32,7 +32,7 @@ test "a typed number is listed, and an entry that's set aside isn't" {
   decisions[reading[1].id] = :set_aside
   sorted = sort(reading, decisions, Catalog(""))
   expect lines_of(sorted.request) == [(circe, [1])]
-  expect sorted.set_aside == [reading[1]] and sorted.doubtful == []
+  expect sorted.borrow.is_empty() and sorted.doubtful == []
 }
 
 test "an approval that fills a rounded number with zeros counts just while that book is held" {

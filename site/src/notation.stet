@@ -5,8 +5,8 @@ import ./number { Number }
 import ./spelling { always_ends_cell, digits_of, gaps, hyphens, plain_spaces, spells }
 
 // An old ISBN begins with three zeros at most, and a barcode scanner adds five digits to a new one.
-const fewest_digits = 7
-const most_digits = 18
+const fewest_digits_read = 7
+const most_digits_read = 18
 
 const phone_number_groups: List<Size> = [3, 3, 4]
 
@@ -29,7 +29,7 @@ fn read_scientific(text: Str) -> (Number, Str)? {
   (fraction, after_fraction) = cut_digits(strip_mark(after_whole, points) else after_whole)
   (power, rest) = cut_digits(try strip_mark(after_fraction, ["E+", "e+", "E", "e"]))
   size = whole.size + try u8.of(try power.to_int())
-  if not (fewest_digits <= size <= most_digits) { return none }
+  if not (fewest_digits_read <= size <= most_digits_read) { return none }
 
   shown = whole + fraction
   kept = shown.first_bytes(size)
@@ -54,7 +54,7 @@ fn read_thousands(text: Str) -> (Number, Str)? {
     rest = after_group
   }
 
-  if first.size > 3 or not (fewest_digits <= digits.size <= most_digits) { return none }
+  if first.size > 3 or not (fewest_digits_read <= digits.size <= most_digits_read) { return none }
   (number.from_digits(digits), skip_empty_fraction(rest))
 }
 
@@ -106,7 +106,7 @@ fn read_plain(text: Str) -> (Number, Str)? {
   claim if result is some((number, rest)) { begins_with_number(text, number, rest) }
 
   (digits, rest) = cut_group(text)
-  if not (fewest_digits <= digits.size <= most_digits) { return none }
+  if not (fewest_digits_read <= digits.size <= most_digits_read) { return none }
   (number.from_digits(digits), skip_empty_fraction(rest))
 }
 

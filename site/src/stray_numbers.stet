@@ -6,7 +6,7 @@ import ./shelf_mark
 import ./spelling { plain_spaces }
 
 // This is an old ISBN that has lost a digit. A date, or a span of years, has one fewer.
-const fewest_digits = 9
+const fewest_digits_left_out = 9
 
 const notice: List<Char> = "[number left out]".char_list()
 
@@ -34,7 +34,7 @@ pub spec fn has_scientific(text: Str) -> Bool {
 
 fn is_scientific_isbn(found: Found, text: Str) -> Bool {
   text.bytes[found.start..found.end].any(byte => byte is 'E' | 'e')
-    and fewest_digits <= found.number.digits().size <= 13
+    and fewest_digits_left_out <= found.number.digits().size <= 13
 }
 
 // Nowhere are there nine digits with nothing between them that ends a number, unless all the digits
@@ -164,7 +164,7 @@ fn remove_from_stretch(stretch: [Char], after: [Char]) -> List<Char> {
   claim if is_shelf_mark(stretch) and not runs_on(stretch, after) { result == stretch }
 
   count = stretch.count(is_digit) + if begins_with_check_x(after) { 1 } else { 0 }
-  if count < fewest_digits { return stretch }
+  if count < fewest_digits_left_out { return stretch }
   if is_shelf_mark(stretch) and not runs_on(stretch, after) { return stretch }
   first = stretch.find_where(is_digit) else panic("it has digits")
   last = stretch.find_last_where(is_digit) else panic("it has digits")

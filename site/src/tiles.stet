@@ -6,10 +6,10 @@ import ./number { Number }
 pub view Comparison(number: Number, guess: Guess) {
   <div class="tiles" role="img" aria-label="{number.digits()} would become {guess.digits}">
     <div class="legend"><span>"Yours"</span><span>"Guess"</span></div>
-    for index, column in explain.compare(number, guess) key index {
-      <div class="column" class.changed={column.was != column.now}>
-        <span class="tile was">"{column.was}"</span>
-        <span class="tile now">"{column.now}"</span>
+    for index, pair in explain.compare(number, guess) key index {
+      <div class="column" class.changed={pair.was != pair.now}>
+        <span class="tile was">"{pair.was}"</span>
+        <span class="tile now">"{pair.now}"</span>
       </div>
     }
   </div>

@@ -113,3 +113,40 @@ test "putting zeros back changes no byte of the holdings but those numbers" (pic
   expect restore(text, columns.heading_of(text))
     == start + picked.map(pair => pair.1).join(line_break)
 }
+
+expect restore("Brontë\t141441143\n\n61120081, 141439581, 141439580;")
+  == "Brontë\t0141441143\n\n0061120081, 141439581, 0141439580;"
+
+expect restore("9.78033E+12\n1.4144E+08") == "9.78033E+12\n1.4144E+08"
+expect restore("Emma,141439580,0,FIC") == "Emma,0141439580,0,FIC"
+expect restore("0-14-143958-0\t141441143") == "0-14-143958-0\t0141441143"
+expect restore("Brontë\t0-14-143958-0\t141441143") == "Brontë\t0-14-143958-0\t141441143"
+
+test "zeros go back on each number that lost them, and the other cells stay as they were" {
+  (was, now) = each(
+    ("61120081", "0061120081"),
+    ("38549081x", "038549081X"),
+    ("141439580.00", "0141439580"),
+    ("1.41439580E+08", "0141439580"),
+    ("1.4143958E+08", "1.4143958E+08"),
+    ("141439581", "141439581"),
+    ("0-14-143958-1", "0-14-143958-1"),
+  )
+  divider = each("\t", ",", ";", " | ")
+  restored = restore(["Brontë", was, "0", "141441143", "FIC"].join(divider))
+  expect restored == ["Brontë", now, "0", "0141441143", "FIC"].join(divider)
+  expect Catalog(restored).holds("9780141441146") and restore(restored) == restored
+}
+
+test "a short number beside a book's own ISBN isn't a plain case" {
+  reading = entries.read("Emma\t141439580\n61120081\tCirce\t0316556343\n141441143, 451524934")
+  expect plain_cases(reading, Catalog("")).map(case => case.0.line) == [1, 3, 3]
+}
+
+test "a short number isn't a plain case if a slip leads to a holding with its title" {
+  reading = entries.read("Emma\t141439580")
+  slipped =
+    List.filled_by(10, digit => "1414395{digit}80").filter(text => isbn.is_valid_ten(text))[0]
+  expect plain_cases(reading, Catalog("Emma\t{slipped}")) == []
+  expect plain_cases(reading, Catalog("Circe\t{slipped}")).map(case => case.1) == ["9780141439587"]
+}
