@@ -154,8 +154,20 @@ type Place = (Size, Size, Text)
 fn place_of(entry: Entry) -> Place { (entry.line, entry.start, entry.number.digits()) }
 
 fn by_place(listed: [Entry], ids: [Text]) -> Map<Place, Text> {
+  proved require ids.size == listed.size and are_distinct(ids)
+
+  claim every _, id in result { ids.has(id) }
+  claim every place, id in result {
+    every other, rival in result { other == place or rival != id }
+  }
+
   var id_at = Map<Place, Text>()
-  for at, entry in listed { id_at[place_of(entry)] = ids[at] }
+  for at, entry in listed {
+    invariant every _, id in id_at { ids[..at].has(id) }
+
+    id_at[place_of(entry)] = ids[at]
+  }
+
   id_at
 }
 
