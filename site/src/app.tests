@@ -3,7 +3,7 @@ import test_tabs { BrowserTab, css, open_tab, wait }
 import ./entries
 import ./isbn { Isbn }
 import ./lists { Decision }
-import ./page_helpers { copy_of, counts, open_shelf, open_with, paste_over }
+import ./page_helpers { copy_of, counts, empty_and_paste, open_shelf, open_with, toast_undo }
 
 with test_tabs
 
@@ -47,7 +47,7 @@ test "two tabs keep each other's approvals and edits" {
   first.click(approve_circe)
   second.click("Approve 978-0385474542 for Things Fall Apart")
   expect counts(first) == "5 7 5" and counts(second) == "5 7 5"
-  paste_over(first, "Reading list text", "Emma")
+  empty_and_paste(first, "Reading list text", "Emma")
   expect second.value("Reading list text") == "Emma"
 }
 
@@ -63,7 +63,7 @@ test "a saved number that has been tampered with isn't listed" {
 test "the page still works when nothing can be saved" {
   tab = open_tab("/")
   tab.set_storage_full(true)
-  paste_over(tab, "Reading list text", "Circe\t316556343\nEmma\t141439580")
+  empty_and_paste(tab, "Reading list text", "Circe\t316556343\nEmma\t141439580")
   tab.click(approve_circe)
   tab.click("Approve 978-0141439587 for Emma")
   expect counts(tab) == "0 2 0"
@@ -75,7 +75,7 @@ test "starting afresh empties everything, and can be undone" {
   tab.double_click("Start with empty lists")
   expect counts(tab) == "0 0 0" and tab.value("Library holdings text") == ""
   expect tab.is_visible("Paste a reading list above, and any damaged numbers will turn up here.")
-  tab.click(css(".toast button", text: "Undo"))
+  tab.click(toast_undo())
   expect counts(tab) == "6 7 4"
   tab.click("Load the example")
   expect counts(tab) == "7 6 4"
@@ -111,8 +111,9 @@ test "no order of clicks and keys makes the page panic" {
   open_tab("/").run_random_steps(60)
 }
 
-fn undo(tab: BrowserTab) {
-  tab.click(css(".toast button", text: "Undo"))
+// The next Undo only comes after a moment.
+fn undo_and_wait(tab: BrowserTab) {
+  tab.click(toast_undo())
   wait(1s)
 }
 
@@ -120,8 +121,8 @@ test "loading the example twice can be undone, back to the reader's own list" {
   tab = open_with("Emma\t0141439580", "")
   tab.click("Load the example")
   tab.click("Load the example")
-  undo(tab)
-  undo(tab)
+  undo_and_wait(tab)
+  undo_and_wait(tab)
   expect tab.value("Reading list text") == "Emma\t0141439580"
 }
 
@@ -129,7 +130,7 @@ test "pressing Tab on the way to Undo doesn't take it away" {
   tab = open_with("Emma\t0141439580", "")
   tab.click("Start with empty lists")
   tab.press("tab")
-  undo(tab)
+  undo_and_wait(tab)
   expect tab.value("Reading list text") == "Emma\t0141439580"
 }
 
@@ -153,7 +154,7 @@ test "after any two replacements, each Undo goes back by one, as far as the read
   }
 
   for work in reverse earlier {
-    undo(tab)
+    undo_and_wait(tab)
     expect work_in(tab) == work
   }
 
@@ -165,7 +166,7 @@ test "an Undo never goes back past work that the reader did in between" {
   tab.click("Load the example")
   tab.click(approve_circe)
   tab.click("Start with empty lists")
-  undo(tab)
+  undo_and_wait(tab)
   expect counts(tab) == "6 7 4" and tab.count(css(".toast")) == 0
 }
 
@@ -173,7 +174,7 @@ test "a double click on Undo goes back by just one" {
   tab = open_with("Emma\t0141439580", "")
   tab.click("Load the example")
   tab.click("Start with empty lists")
-  tab.double_click(css(".toast button", text: "Undo"))
+  tab.double_click(toast_undo())
   wait(1s)
   expect counts(tab) == "7 6 4" and tab.is_visible("Loaded the example.")
 }
@@ -285,7 +286,7 @@ test "F8 goes to the Undo, and Enter presses it" {
   tab = open_with("Emma,9780141439587", "")
   tab.click("Start with empty lists")
   tab.press("f8")
-  expect tab.is_focused(css(".toast button", text: "Undo"))
+  expect tab.is_focused(toast_undo())
   tab.press("enter")
   expect tab.value("Reading list text") == "Emma,9780141439587" and counts(tab) == "0 0 1"
 }

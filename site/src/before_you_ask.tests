@@ -1,5 +1,5 @@
 import test_tabs { css }
-import ./page_helpers { counts, open_shelf, open_with, paste_over }
+import ./page_helpers { counts, empty_and_paste, open_shelf, open_with }
 
 with test_tabs
 
@@ -12,7 +12,7 @@ test "another edition can be borrowed instead, for both forms of a number at onc
   expect tab.texts(css(".lead"))
     == ["For Frankenstein, you chose 978-0141439471 (Frankenstein · SHE)."]
 
-  paste_over(tab, "Library holdings text", "Emma\t0141439580")
+  empty_and_paste(tab, "Library holdings text", "Emma\t0141439580")
   tab.click("Undo Frankenstein")
   expect tab.texts(css(".thirteen")) == ["978-0486282114"]
   expect tab.count(css(".lead")) == 0

@@ -1,5 +1,5 @@
 import test_tabs { css, open_tab }
-import ./page_helpers { copy_of, counts, open_shelf, open_with }
+import ./page_helpers { copy_of, counts, csv_of, open_shelf, open_with }
 
 with test_tabs
 
@@ -39,17 +39,13 @@ test "each list is copied and downloaded without the guesses that haven't been a
   )
   open_shelf(tab, "borrow")
   expect tab.is_visible("This leaves out 1 entry that needs another look.")
-  tab.click("Copy list")
-  expect tab.copied() == "978-0141439587 — Emma — Austen, Jane — FIC AUS"
+  expect copy_of(tab, "borrow") == "978-0141439587 — Emma — Austen, Jane — FIC AUS"
   expect tab.is_visible("Copied 1 book.")
 
-  tab.click("Download CSV")
-  open_shelf(tab, "request")
-  tab.click("Download CSV")
+  expect csv_of(tab, "borrow") == [`978-0141439587,Emma,"Austen, Jane",FIC AUS`]
+  expect csv_of(tab, "request") == ["978-0316556347,Circe,,"]
   expect tab.downloads().map(file => file.name)
     == ["borrowing-list.csv", "purchase-suggestions.csv"]
-  expect tab.downloads().map(file => file.text().lines()[1..].join("\n"))
-    == [`978-0141439587,Emma,"Austen, Jane",FIC AUS`, "978-0316556347,Circe,,"]
 }
 
 test "a list that takes two pages is exported whole" {
@@ -57,8 +53,7 @@ test "a list that takes two pages is exported whole" {
   tab = open_with(candidates.filter(text => isbn.is_valid_thirteen(text)).join("\n"), "")
   open_shelf(tab, "request")
   expect counts(tab) == "0 0 30" and tab.count(css(".thirteen")) == 25
-  tab.click("Copy list")
-  expect tab.copied()?.lines().size == 30
+  expect copy_of(tab, "request")?.lines().size == 30
   tab.click(css("nav button", text: "2"))
   expect tab.texts(css(".origin")) == ["line 26", "line 27", "line 28", "line 29", "line 30"]
 }
@@ -68,16 +63,13 @@ test "a long shelf mark is shown and copied whole, and its holding isn't called 
   open_shelf(tab, "borrow")
   expect tab.texts(css(".at-library")) == ["940.5318092 WIE"]
   expect tab.texts(css(".caution")) == []
-  tab.click("Copy list")
-  expect tab.copied() == "978-0374500016 — Night — Elie Wiesel — 940.5318092 WIE"
+  expect copy_of(tab, "borrow") == "978-0374500016 — Night — Elie Wiesel — 940.5318092 WIE"
 }
 
 test "a shelf mark on the reading list needs no other look, and is copied whole" {
   tab = open_with("Night,940.5318092 WIE,9780374500016", "")
   expect counts(tab) == "0 0 1"
-  open_shelf(tab, "request")
-  tab.click("Copy list")
-  expect tab.copied() == "978-0374500016 — Night — 940.5318092 WIE"
+  expect copy_of(tab, "request") == "978-0374500016 — Night — 940.5318092 WIE"
 }
 
 test "shelf marks reach the table and both exports, however the holdings' cells are divided" {
@@ -93,14 +85,12 @@ test "shelf marks reach the table and both exports, however the holdings' cells 
   open_shelf(tab, "borrow")
   expect counts(tab) == "0 3 0"
   expect tab.texts(css(".at-library")) == ["305.800973 COA", "616.02774092", "823.912 1995"]
-  tab.click("Copy list")
-  expect tab.copied() == """
+  expect copy_of(tab, "borrow") == """
     978-0812993547 — Between the World and Me — 305.800973 COA
     978-1400052189 — Henrietta Lacks — 616.02774092
     978-0156628709 — Mrs Dalloway — 823.912 1995
     """
-  tab.click("Download CSV")
-  expect tab.downloads()[0].text().lines()[1..] == [
+  expect csv_of(tab, "borrow") == [
     "978-0812993547,Between the World and Me,,305.800973 COA",
     "978-1400052189,Henrietta Lacks,,616.02774092",
     "978-0156628709,Mrs Dalloway,,823.912 1995",
@@ -109,9 +99,7 @@ test "shelf marks reach the table and both exports, however the holdings' cells 
 
 test "a long number that isn't just a shelf mark is still left out of the copied list" {
   tab = open_with("Emma\t9780141439587\t978.0.14.143958.8\t0 14 14395 0\t978.014 143958 8", "")
-  open_shelf(tab, "request")
-  tab.click("Copy list")
-  expect tab.copied()
+  expect copy_of(tab, "request")
     == "978-0141439587 — Emma — [number left out] · [number left out] · [number left out]"
 }
 
@@ -119,8 +107,7 @@ test "a shelf mark that shares the title's cell reaches the borrowing list" {
   tab = open_with("Sapiens,9780062316097", "Sapiens: A History, 909.1 HAR,9780062316097")
   open_shelf(tab, "borrow")
   expect tab.texts(css(".at-library")) == ["Sapiens: A History, 909.1 HAR"]
-  tab.click("Copy list")
-  expect tab.copied() == "978-0062316097 — Sapiens — Sapiens: A History, 909.1 HAR"
+  expect copy_of(tab, "borrow") == "978-0062316097 — Sapiens — Sapiens: A History, 909.1 HAR"
 }
 
 test "a title that was typed with commas and spaces is exported whole, from either list" {
@@ -128,24 +115,16 @@ test "a title that was typed with commas and spaces is exported whole, from eith
     "Fahrenheit 451, 1953, 249 pp, 9781451673319\n9780451524935",
     "1984, 823.912 ORW,9780451524935",
   )
-  open_shelf(tab, "request")
-  tab.click("Copy list")
-  expect tab.copied() == "978-1451673319 — Fahrenheit 451, 1953, 249 pp"
-  tab.click("Download CSV")
+  expect copy_of(tab, "request") == "978-1451673319 — Fahrenheit 451, 1953, 249 pp"
+  expect csv_of(tab, "request") == [`978-1451673319,"Fahrenheit 451, 1953, 249 pp",,`]
 
-  open_shelf(tab, "borrow")
-  tab.click("Copy list")
-  expect tab.copied() == "978-0451524935 — 1984, 823.912 ORW"
-  tab.click("Download CSV")
-  expect tab.downloads().map(file => file.text().lines()[1..].join("\n"))
-    == [`978-1451673319,"Fahrenheit 451, 1953, 249 pp",,`, `978-0451524935,"1984, 823.912 ORW",,`]
+  expect copy_of(tab, "borrow") == "978-0451524935 — 1984, 823.912 ORW"
+  expect csv_of(tab, "borrow") == [`978-0451524935,"1984, 823.912 ORW",,`]
 }
 
 test "a number that's grouped by bare commas, or by spaces alone, is still left out" {
   tab = open_with("Emma\t9780141439587\t978,014,14395,8\t0 14 14395 0", "")
-  open_shelf(tab, "request")
-  tab.click("Copy list")
-  expect tab.copied() == "978-0141439587 — Emma — [number left out] · [number left out]"
+  expect copy_of(tab, "request") == "978-0141439587 — Emma — [number left out] · [number left out]"
 }
 
 test "a Library of Congress call number reaches both exports whole" {
@@ -156,11 +135,8 @@ test "a Library of Congress call number reaches both exports whole" {
     "{heading}Emma,PR4034.E5 2003,9780141439587\nDelta Wedding,PS3545.E6 D4,9780156252805",
   )
   expect tab.count(css(".caution")) == 0
-  open_shelf(tab, "borrow")
-  tab.click("Copy list")
-  expect tab.copied() == "978-0141439587 — Emma — PR4034.E5 2003"
-  tab.click("Download CSV")
-  expect tab.downloads()[0].text().lines()[1..] == ["978-0141439587,Emma,,PR4034.E5 2003"]
+  expect copy_of(tab, "borrow") == "978-0141439587 — Emma — PR4034.E5 2003"
+  expect csv_of(tab, "borrow") == ["978-0141439587,Emma,,PR4034.E5 2003"]
 }
 
 test "a call number gets no card, and a spreadsheet's scientific notation still does" {
@@ -190,10 +166,9 @@ test "both exports are in the reading list's order, however the table is sorted"
   open_shelf(tab, "request")
   tab.click(css("th button", text: "Title"))
   expect tab.texts(css(".title")) == ["Circe", "Emma", "Night"]
-  tab.click("Copy list")
-  expect tab.copied() == "978-0374500016 — Night\n978-0316556347 — Circe\n978-0141439587 — Emma"
-  tab.click("Download CSV")
-  expect tab.downloads()[0].text().lines()[1..]
+  expect copy_of(tab, "request")
+    == "978-0374500016 — Night\n978-0316556347 — Circe\n978-0141439587 — Emma"
+  expect csv_of(tab, "request")
     == ["978-0374500016,Night,,", "978-0316556347,Circe,,", "978-0141439587,Emma,,"]
 }
 

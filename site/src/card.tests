@@ -1,5 +1,5 @@
 import test_tabs { BrowserTab, css, open_tab }
-import ./page_helpers { counts, edit_reading, open_shelf, open_with }
+import ./page_helpers { counts, edit_in_one_step, open_shelf, open_with, toast_undo }
 
 with test_tabs
 
@@ -199,10 +199,10 @@ fn open_with_keats_approved() -> BrowserTab {
 
 test "an approval that lapsed with its line doesn't come back when another like it is added" {
   tab = open_with_keats_approved()
-  edit_reading(tab, "{emma}\n{poems}")
+  edit_in_one_step(tab, "Reading list text", "{emma}\n{poems}")
   expect counts(tab) == "1 0 1"
   if each(false, true) { tab.reload() }
-  edit_reading(tab, "{emma}\n{poems}\n{poems}")
+  edit_in_one_step(tab, "Reading list text", "{emma}\n{poems}\n{poems}")
   expect counts(tab) == "2 0 1"
   tab.reload()
   expect counts(tab) == "2 0 1"
@@ -218,7 +218,7 @@ test "Undo brings back an approval that a cleared or replaced list took away" {
     expect counts(tab) == "1 0 0"
   }
 
-  tab.click(css(".toast button", text: "Undo"))
+  tab.click(toast_undo())
   expect counts(tab) == "1 1 1"
 }
 
@@ -226,16 +226,20 @@ test "a file with one such line fewer ends an approval for good, in every tab" {
   (first, second) = (open_with_keats_approved(), open_tab("/"))
   first.add_file("club.csv", "text/csv", "{emma}\n{poems}")
   first.drop_files("Reading list text", ["club.csv"])
-  edit_reading(second, "{emma}\n{poems}\n{poems}")
+  edit_in_one_step(second, "Reading list text", "{emma}\n{poems}\n{poems}")
   expect counts(first) == "2 0 1" and counts(second) == "2 0 1"
 }
 
 test "an approval doesn't pass to a line with the same short number either" {
   tab = open_with("Circe,316556343\n{emma}\nCirce,316556343", "")
   tab.click(css(".entry:first-child .approve"))
-  edit_reading(tab, "Circe,316556343\n{emma}\nCirce,316556343\nCirce,316556343")
+  edit_in_one_step(
+    tab,
+    "Reading list text",
+    "Circe,316556343\n{emma}\nCirce,316556343\nCirce,316556343",
+  )
   expect counts(tab) == "2 0 2"
-  edit_reading(tab, "{emma}\nCirce,316556343\nCirce,316556343")
+  edit_in_one_step(tab, "Reading list text", "{emma}\nCirce,316556343\nCirce,316556343")
   expect counts(tab) == "2 0 1"
 }
 

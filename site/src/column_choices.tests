@@ -1,6 +1,8 @@
 import test_tabs { BrowserTab, css, open_tab, wait }
 import ./example
-import ./page_helpers { copy_of, counts, open_shelf, open_with, paste_over }
+import ./page_helpers {
+  copy_of, counts, edit_in_one_step, empty_and_paste, open_shelf, open_with, toast_undo,
+}
 
 with test_tabs
 
@@ -118,15 +120,14 @@ test "an approval counts while its column is ISBN, and a choice lasts until the 
   expect counts(tab) == "1 0 1"
 
   tab.click("Start with empty lists")
-  tab.click(css(".toast button", text: "Undo"))
+  tab.click(toast_undo())
   expect copy_of(tab, "request") == "978-0141439587 — Emma — Jane Austen"
 
   tab.press_in("Reading list text", "control+end")
   tab.paste("Reading list text", "\nCirce;;0316556343")
   expect roles(tab) == "title note isbn" and counts(tab) == "1 0 2"
   for text in [club.replace("Standard No.", "Number"), club] {
-    tab.press_in("Reading list text", "control+a")
-    tab.paste("Reading list text", text)
+    edit_in_one_step(tab, "Reading list text", text)
     expect tab.value("Reading list text") == text and roles(tab) == "title note ignore"
   }
 }
@@ -182,8 +183,8 @@ test "the example has choices, and is read as it is without its headings" {
   cards = tab.texts(css(".entry"))
     .map(card => card.replace("in this row's ISBN columns.", "on this line."))
   by_columns = (cards, copy_of(tab, "borrow"), copy_of(tab, "request"))
-  paste_over(tab, "Reading list text", example.reading.replace("Title,Author,ISBN", ""))
-  paste_over(tab, "Library holdings text", example.holdings.replace("Title,Shelf,ISBN", ""))
+  empty_and_paste(tab, "Reading list text", example.reading.replace("Title,Author,ISBN", ""))
+  empty_and_paste(tab, "Library holdings text", example.holdings.replace("Title,Shelf,ISBN", ""))
   expect tab.count(css(".choices")) == 0
   expect (tab.texts(css(".entry")), copy_of(tab, "borrow"), copy_of(tab, "request")) == by_columns
 }
@@ -213,7 +214,7 @@ test "each list has its own choices, which Undo brings back after any replacemen
   }
 
   expect [roles(tab), roles(tab, "Library holdings")] == expected
-  tab.click(css(".toast button", text: "Undo"))
+  tab.click(toast_undo())
   tab.reload()
   expect [roles(tab), roles(tab, "Library holdings")] == ["title ignore isbn", "note title isbn"]
 }

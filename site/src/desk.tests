@@ -1,6 +1,6 @@
 import random
 import test_tabs { css }
-import ./page_helpers { edit_reading, open_with }
+import ./page_helpers { edit_in_one_step, open_with }
 
 with test_tabs
 
@@ -54,7 +54,7 @@ test "through any edits and reloads, just the lines that the reader approved are
       lines.insert(at, Line { text, standing })
     }
 
-    edit_reading(tab, lines.map(line => line.text).join("\n"))
+    edit_in_one_step(tab, "Reading list text", lines.map(line => line.text).join("\n"))
     if step % 20 == 0 { tab.reload() }
     stamped =
       tab.texts(css(".entry:has(.stamp) .source")).map(source => Text(source.cut_text(" · ").0))

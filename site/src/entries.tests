@@ -1,3 +1,5 @@
+import ./book_helpers { book_numbered }
+
 fn outline(text: Str) -> List<Text> {
   read(text).map(entry => "{entry.line} {entry.label.title} [{entry.written}]")
 }
@@ -45,8 +47,7 @@ test "an ISBN with a slip in its 978 isn't passed over as a barcode" {
 }
 
 test "thirteen digits with any one slip have an entry, even beside another number" (serial: u32) {
-  body = "{each("978", "979")}{(Int(serial) % 1_000_000_000).zero_pad(9)}"
-  book = List.filled_by(10, check => "{body}{check}").filter(isbn.is_valid_thirteen)[0]
+  book = book_numbered(Int(serial) % 1_000_000_000, prefix: each("978", "979"))
   digit = serial % 10
   for at in 0..12 {
     (before, here, next, after) =

@@ -1,3 +1,5 @@
+import ./book_helpers { book_numbered }
+
 const holdings = """
   Emma\t9780141439587
   Jane Eyre\t0141441143
@@ -51,11 +53,6 @@ test "a title alone comes ahead of digits that belong to another title" {
   expect guess("Emma") == [("9780141439587", :match_title)]
   expect guess("Emma\t9.78039E+12")
     == [("9780141439587", :match_title), ("9780385490818", :complete_rounded)]
-}
-
-fn book_numbered(serial: Int) -> Isbn {
-  body = "978{serial.zero_pad(9)}"
-  List.filled_by(10, check => "{body}{check}").filter_map(text => Isbn.of(text))[0]
 }
 
 test "the right title is found among more fitting books than can be offered" {

@@ -1,6 +1,6 @@
 import test_tabs { css, open_tab, wait }
-import ./page_helpers { copy_of, counts, open_with, paste_over }
 import ./isbn
+import ./page_helpers { copy_of, counts, empty_and_paste, open_with, toast_undo }
 
 with test_tabs
 
@@ -17,7 +17,7 @@ test "a dropped file replaces just its own list, and a workbook is turned away" 
   expect tab.texts(css(".summary")) == ["1 entry", "15 books"]
   tab.drop_files("Library holdings text", ["club.csv"])
   expect tab.texts(css(".summary")) == ["1 entry", "1 book"]
-  tab.click("Undo")
+  tab.click(toast_undo())
   expect tab.texts(css(".summary")) == ["1 entry", "15 books"]
 }
 
@@ -36,7 +36,7 @@ test "damaged holdings are reported, and their zeros go back only when the reade
 test "the reader is told if her list is being matched against the example, or against nothing" {
   tab = open_tab("/")
   expect tab.count(css(".caution")) == 0
-  paste_over(tab, "Reading list text", "0141439580")
+  empty_and_paste(tab, "Reading list text", "0141439580")
   expect tab.is_visible("These are still the example's holdings, and not your library's.")
   tab.type("Library holdings text", "")
   expect tab.is_visible("There are no numbers here yet, so every book looks like one to request.")
@@ -117,7 +117,7 @@ test "a volume's number doesn't join the ISBN after it" {
     ("0 9752298 0 X", "978-0975229804"),
     ("Title,ISBN\nDune,vol. 3 0-9752298-0-X", "978-0975229804 — Dune — vol. 3"),
   ] {
-    paste_over(tab, "Reading list text", reading)
+    empty_and_paste(tab, "Reading list text", reading)
     expect counts(tab) == "0 1 0" and copy_of(tab, "borrow") == Text(copied)
   }
 }

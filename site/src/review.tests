@@ -1,5 +1,5 @@
-import test_tabs { BrowserTab, css, open_tab }
-import ./page_helpers { copy_of, counts, open_with }
+import test_tabs { css, open_tab }
+import ./page_helpers { copy_of, counts, open_with, toast_undo }
 
 with test_tabs
 
@@ -13,14 +13,10 @@ const club = """
 const library = "Station Eleven,9780804172448"
 const beloved = "Line 2 — Beloved — Toni Morrison — No number"
 
-fn copy_list(tab: BrowserTab) -> Text? {
-  tab.click("Copy list")
-  tab.copied()
-}
-
 test "the entries that need another look are copied, which decides and changes nothing" {
   tab = open_with(club, library)
-  expect copy_list(tab) == "{beloved}\nLine 4 — Station Eleven — Emily St. John Mandel — No number"
+  expect copy_of(tab, "doubtful")
+    == "{beloved}\nLine 4 — Station Eleven — Emily St. John Mandel — No number"
   expect tab.is_visible("Copied 2 entries.") and counts(tab) == "2 0 1"
   expect tab.value("Reading list text") == club and tab.value("Library holdings text") == library
   tab.reload()
@@ -30,32 +26,34 @@ test "the entries that need another look are copied, which decides and changes n
 test "an entry that's approved or set aside isn't copied, until that's undone" {
   tab = open_with(club, library)
   tab.click("Approve 978-0804172448 for Station Eleven")
-  expect copy_list(tab) == beloved and tab.is_visible("Copied 1 entry.")
+  expect copy_of(tab, "doubtful") == beloved and tab.is_visible("Copied 1 entry.")
   tab.click("Set aside Beloved")
   expect not tab.is_visible("Copy list")
   tab.set_clipboard("")
   tab.click("Undo Beloved")
-  expect copy_list(tab) == beloved
+  expect copy_of(tab, "doubtful") == beloved
 }
 
 test "a blank line is counted in the copy's numbers, and a corrected entry isn't copied" {
   piranesi = "Line 3 — Piranesi — Susanna Clarke · Ann's pick — No number"
   tab = open_with("Circe\n\nPiranesi,Susanna Clarke,Ann's pick", "")
-  expect copy_list(tab) == "Line 1 — Circe — No number\n{piranesi}"
+  expect copy_of(tab, "doubtful") == "Line 1 — Circe — No number\n{piranesi}"
   tab.type("Number for Circe", "9780316556347")
   tab.click("Use this number for Circe")
-  expect copy_list(tab) == piranesi
+  expect copy_of(tab, "doubtful") == piranesi
 }
 
 test "a blank title or note is left out of the copy" {
   tab = open_with("Title,Author,ISBN\n,Toni Morrison,\nNight,,", "")
-  expect copy_list(tab) == "Line 2 — Toni Morrison — No number\nLine 3 — Night — No number"
+  expect copy_of(tab, "doubtful")
+    == "Line 2 — Toni Morrison — No number\nLine 3 — Night — No number"
 }
 
 test "the entries behind Show more are copied too" {
   tab = open_with("Emma\n".repeat(25), "")
   expect tab.count(css(".entry")) == 20
-  expect copy_list(tab) == List.filled_by(25, at => "Line {at + 1} — Emma — No number").join("\n")
+  expect copy_of(tab, "doubtful")
+    == List.filled_by(25, at => "Line {at + 1} — Emma — No number").join("\n")
   expect tab.is_visible("Copied 25 entries.")
 }
 
@@ -71,7 +69,7 @@ test "with nothing to look at there's no button, and the other shelves copy as b
 
 test "the example's copy has no damaged number and no guess" {
   tab = open_tab("/")
-  expect copy_list(tab) == """
+  expect copy_of(tab, "doubtful") == """
     Line 2 — Jane Eyre — Charlotte Brontë — Rounded
     Line 3 — To Kill a Mockingbird — Harper Lee — Too short
     Line 5 — Circe — Madeline Miller — Fails its check
@@ -85,8 +83,8 @@ test "the example's copy has no damaged number and no guess" {
 test "a replaced list can still be undone after a copy" {
   tab = open_with(club, library)
   tab.click("Load the example")
-  tab.click("Copy list")
-  tab.click(css(".toast button", text: "Undo"))
+  _ = copy_of(tab, "doubtful")
+  tab.click(toast_undo())
   expect tab.value("Reading list text") == club
 }
 

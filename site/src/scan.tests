@@ -1,4 +1,5 @@
-import ./isbn { Isbn }
+import ./book_helpers { book_numbered }
+import ./isbn
 import ./line_helpers { joins_thirteen }
 import ./typed_number
 
@@ -246,12 +247,6 @@ test "twelve digits take nothing from a price, or from the next ISBN" {
 type Serial = Int where 0 <= it <= 999_999_999
 type Few = List<u8> where it.size <= 4
 
-fn book_of(prefix: Str, serial: Serial) -> Text {
-  List
-    .filled_by(10, check => "{prefix}{serial.zero_pad(9)}{check}")
-    .filter(isbn.is_valid_thirteen)[0]
-}
-
 const stray_marks: List<Text> = [
   " ", "-", "- ", " -", " - ", "  ", "--", "—", " — ", "\u{2013}", "\u{2015}", "\u{a0}", "\u{2003}",
   "\u{ad}", "\u{ff0d}", "\u{2011}\u{202f}",
@@ -307,13 +302,13 @@ test "a valid ISBN with no space in it is read whole, whatever digits stand befo
   serial: Serial,
   before: Serial,
 ) {
-  book = book_of("978", serial)
-  ten = isbn.ten_digit_form(Isbn(book)) else panic("it begins with 978")
+  book = book_numbered(serial)
+  ten = isbn.ten_digit_form(book) else panic("it begins with 978")
   written = each(
     ten,
     "{ten[..1]}-{ten[1..8]}-{ten[8..9]}-{ten[9..]}",
     "{ten[..1]}-{ten[1..4]}-{ten[4..9]}-{ten[9..]}",
-    book,
+    Text(book),
     "978-{book[3..4]}-{book[4..7]}-{book[7..12]}-{book[12..]}",
     "9.{book[1..]}E+12",
   )
@@ -332,7 +327,7 @@ test "no number before a valid ISBN-13 takes any of its digits, however they're 
   places: u16,
   picks: Few,
 ) {
-  book = book_of(each("978", "979"), serial)
+  book = book_numbered(serial, prefix: each("978", "979"))
   written = with_marks(book, places, picks)
   for leading in leading_numbers(before) {
     // With a 978 or 979 of their own, the digits before it may begin a thirteen too.

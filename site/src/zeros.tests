@@ -1,10 +1,7 @@
+import ./book_helpers { book_numbered }
+
 // These begin with at most one zero, so that six digits of any of them leave three to be lost.
 type Serial = Int where 10_000_000 <= it <= 999_949_999
-
-fn book_numbered(serial: Serial) -> Isbn {
-  body = "978{serial.zero_pad(9)}"
-  List.filled_by(10, check => "{body}{check}").filter_map(text => Isbn.of(text))[0]
-}
 
 // Returns what a spreadsheet shows for a value that it once saved with just its first digits.
 fn filled_in(value: Int, shown: Size) -> List<Text> {
