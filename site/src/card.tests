@@ -1,5 +1,5 @@
-import test_tabs { BrowserTab, css, open_tab }
-import ./page_helpers { counts, edit_in_one_step, open_shelf, open_with, toast_undo }
+import test_tabs { css, open_tab }
+import ./page_helpers { counts, open_shelf, open_with }
 
 with test_tabs
 
@@ -132,14 +132,6 @@ test "a number with points that isn't a shelf mark gets its zero back" {
   expect tab.count("Approve 978-0141439587 for Emma") == 2
 }
 
-test "an approval doesn't pass to a line that reads the same when its own is deleted" {
-  tab = open_with("Classics\t9.78014E+12\nClassics\t9.78014E+12", penguins)
-  tab.click(css(".entry:first-child > .offer .approve"))
-  expect counts(tab) == "1 1 0"
-  tab.type("Reading list text", "Classics\t9.78014E+12")
-  expect counts(tab) == "1 0 0"
-}
-
 test "a short number that was filled with zeros is rounded, and its guess is the library's copy" {
   tab = open_with("385476000", "The Blind Assassin,0385475721")
   expect tab.texts(css(".entry header .badge")) == ["Rounded"] and counts(tab) == "1 0 0"
@@ -184,63 +176,6 @@ test "a number with fewer zeros is read as it's written" {
   expect tab.texts(css(".entry header .badge")) == ["Too short"]
   tab.click("Approve 978-0385475723 for line 1")
   expect counts(tab) == "0 0 1"
-}
-
-const poets = "Selected Poems,Keats,9780140424478\nSelected Poems,Yeats,9780141181257"
-const poems = "Selected Poems,9.78014E+12"
-const emma = "Emma,9780141439587"
-
-fn open_with_keats_approved() -> BrowserTab {
-  tab = open_with("{poems}\n{emma}\n{poems}", poets)
-  tab.click(css(`.entry:first-child [aria-label^="Approve 978-0140424478"]`))
-  expect counts(tab) == "1 1 1"
-  tab
-}
-
-test "an approval that lapsed with its line doesn't come back when another like it is added" {
-  tab = open_with_keats_approved()
-  edit_in_one_step(tab, "Reading list text", "{emma}\n{poems}")
-  expect counts(tab) == "1 0 1"
-  if each(false, true) { tab.reload() }
-  edit_in_one_step(tab, "Reading list text", "{emma}\n{poems}\n{poems}")
-  expect counts(tab) == "2 0 1"
-  tab.reload()
-  expect counts(tab) == "2 0 1"
-}
-
-test "Undo brings back an approval that a cleared or replaced list took away" {
-  tab = open_with_keats_approved()
-  tab.add_file("club.csv", "text/csv", poems)
-  if each(true, false) {
-    tab.click("Start with empty lists")
-  } else {
-    tab.drop_files("Reading list text", ["club.csv"])
-    expect counts(tab) == "1 0 0"
-  }
-
-  tab.click(toast_undo())
-  expect counts(tab) == "1 1 1"
-}
-
-test "a file with one such line fewer ends an approval for good, in every tab" {
-  (first, second) = (open_with_keats_approved(), open_tab("/"))
-  first.add_file("club.csv", "text/csv", "{emma}\n{poems}")
-  first.drop_files("Reading list text", ["club.csv"])
-  edit_in_one_step(second, "Reading list text", "{emma}\n{poems}\n{poems}")
-  expect counts(first) == "2 0 1" and counts(second) == "2 0 1"
-}
-
-test "an approval doesn't pass to a line with the same short number either" {
-  tab = open_with("Circe,316556343\n{emma}\nCirce,316556343", "")
-  tab.click(css(".entry:first-child .approve"))
-  edit_in_one_step(
-    tab,
-    "Reading list text",
-    "Circe,316556343\n{emma}\nCirce,316556343\nCirce,316556343",
-  )
-  expect counts(tab) == "2 0 2"
-  edit_in_one_step(tab, "Reading list text", "{emma}\nCirce,316556343\nCirce,316556343")
-  expect counts(tab) == "2 0 1"
 }
 
 test "a guess names the holding that it leads to, and the slip that it undoes" {

@@ -232,15 +232,6 @@ test "two tabs share their choices, and Undo goes away before it could erase one
   }
 }
 
-test "an approval that was saved before columns were read still counts" {
-  tab = open_with("Circe\t316556343", "")
-  tab.click("Approve 978-0316556347 for Circe")
-  saved = tab.stored(:local, "decisions") else panic("the approval wasn't saved")
-  tab.store(:local, "decisions", saved.replace(`Circe\t`, "Miller,Circe,4155550105,"))
-  tab.type("Reading list text", "Author,Title,Phone,ISBN\nMiller,Circe,4155550105,316556343")
-  expect copy_of(tab, "request") == "978-0316556347 — Circe — Miller"
-}
-
 test "twenty-four columns fit a phone, even with long or blank names" {
   names = List.filled_by(20, at => "Original Publication Year {at}")
   tab = open_with("Title,,ISBN,{"Bookshelves".repeat(9)},{names.join(",")}", "")

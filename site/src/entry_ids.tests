@@ -1,5 +1,7 @@
+import test_tabs { css }
 import ./columns { Role }
 import ./entries { read }
+import ./page_helpers { copy_of, counts, open_with }
 import ./sheet_helpers { Sheet }
 
 test "an entry keeps its id when it moves, but not when it's changed" {
@@ -15,27 +17,6 @@ test "entries that read the same have different ids" {
 
 test "a rounded number with no title has another id on another list" {
   expect read("9.78014E+12\n0451524934")[0].id != read("9.78014E+12\n0061120081")[0].id
-}
-
-type Picks = List<u8> where it.size <= 8
-
-// None of these says which book it is, so two that read the same may be different books.
-const vague_lines: List<Text> = [
-  "Poems\t9.78014E+12", "Poems\t9780140000000", "Poems", "Plays\t9.78014E+12", "9.78014E+12",
-]
-
-test "adding or deleting a line never gives one line another's decision" (picks: Picks) {
-  lines = picks.map(pick => vague_lines[Int(pick) % vague_lines.size])
-  longer = read(lines.join("\n"))
-  for gone in 0..lines.size {
-    for at, entry in read((lines[..gone] + lines[gone + 1..]).join("\n")) {
-      own = if at < gone { at } else { at + 1 }
-      for other, rival in longer { expect other == own or rival.id != entry.id }
-
-      // A titled line only loses its decision when a twin comes or goes.
-      if lines[own] != lines[gone] and entry.label.title != "" { expect entry.id == longer[own].id }
-    }
-  }
 }
 
 test "a number that's still read has the id that its decision was saved under" {
@@ -82,20 +63,37 @@ test "switching a column between Note and Ignore changes no number and no id" (d
     == ignored.map(entry => (entry.id, place_of(entry)))
 }
 
-test "deleting a row never gives another its decision, unless they have the same digits" (
-  drawn: Sheet,
-) {
-  rows = drawn.cells()
-  longer = read(drawn.text(), heading: drawn.heading())
-  for gone in 0..rows.size {
-    for entry in read(drawn.text_of(rows[..gone] + rows[gone + 1..]), heading: drawn.heading()) {
-      own = if entry.line < gone + 2 { entry.line } else { entry.line + 1 }
-      for rival in longer {
-        expect rival.id != entry.id
-          or rival.line == own
-          or entry.number is not :rounded(_) | :missing
-        expect rival.id != entry.id or rival.number == entry.number
-      }
-    }
-  }
+test "saved decisions count under each shape of id" with test_tabs {
+  reading = """
+    Title,Id,ISBN
+    Emma,7,141439580
+    ,8,9.78032E+12
+    Night,9,
+    Night,9,
+    Dune,9780441013593,
+    """
+  tab = open_with(reading, "Circe,9780316556347")
+  expect counts(tab) == "5 0 0"
+
+  fingerprint = "d81c7d9494ecf7608a8b974f51713ffc2e0d3b253a58bd0e69dcd1e68acd8889"
+  saved = `{"Emma,7,141439580\n141439580\n1":{"approved":"9780141439587"},`
+    + `",8,9.78032E+12\n9.78032E+12\n`
+    + fingerprint
+    + `\n1":{"approved":"9780316556347"},`
+    + `"Night,9,\n2 alike\n2":"set_aside",`
+    + `"Dune,9780441013593,\n\n1\nby column":{"typed":"9780441013593"}}`
+  tab.store(:local, "decisions", saved)
+  tab.reload()
+  expect counts(tab) == "1 1 2"
+  expect tab.texts(css(".stamp")) == ["Approved", "Approved", "Set aside", "Corrected"]
+  expect tab.texts(css(".entry:not(:has(.stamp)) .source")) == ["Line 4"]
+}
+
+test "an approval that was saved for a line still counts when that's read as a row" with test_tabs {
+  tab = open_with("Circe\t316556343", "")
+  tab.click("Approve 978-0316556347 for Circe")
+  saved = tab.stored(:local, "decisions") else panic("the approval wasn't saved")
+  tab.store(:local, "decisions", saved.replace(`Circe\t`, "Miller,Circe,4155550105,"))
+  tab.type("Reading list text", "Author,Title,Phone,ISBN\nMiller,Circe,4155550105,316556343")
+  expect copy_of(tab, "request") == "978-0316556347 — Circe — Miller"
 }

@@ -58,7 +58,7 @@ fn disturbed_lines(was: [Text], now: [Text]) -> Set<Text> {
   // Any other line can be cut and pasted, or edited and put back, and keep its decision.
   claim every line in result { has_twin(line, was, now) }
 
-  (before, after) = (counts(was), counts(now))
+  (before, after) = (count_lines(was), count_lines(now))
   var suspects = (was + now).filter(line => before.get(line) != after.get(line))
 
   // Deleting one line and adding another like it can come as a single edit.
@@ -75,7 +75,7 @@ spec fn has_twin(line: Text, was: [Text], now: [Text]) -> Bool {
   was.count_of(line) > 1 or now.count_of(line) > 1
 }
 
-fn counts(lines: [Text]) -> Map<Text, Int> {
+fn count_lines(lines: [Text]) -> Map<Text, Int> {
   claim every line: Text { (result.get(line) else 0) == lines.count_of(line) }
 
   var found = Map<Text, Int>()
