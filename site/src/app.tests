@@ -1,5 +1,5 @@
-import test_tabs { css, open_tab, wait }
-import ./page_helpers { copy_of, counts, open_shelf, open_with }
+import test_tabs { css, open_tab }
+import ./page_helpers { copy_of, counts, open_shelf }
 
 with test_tabs
 
@@ -26,14 +26,6 @@ test "the stages follow what's pasted" {
     "1 from ten digits to thirteen",
     "0 repairs for you to judge",
   ]
-}
-
-test "long holdings are read once the typing pauses" {
-  set_time_limit(120s)
-  tab = open_with("0316556343", "Emma\t0141439580\n".repeat(2_000) + "Circe\t0316556343")
-  expect counts(tab) == "0 0 1"
-  wait(1s)
-  expect counts(tab) == "0 1 0"
 }
 
 test "every shelf fits a phone" {

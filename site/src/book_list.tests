@@ -58,109 +58,6 @@ test "a list that takes two pages is exported whole" {
   expect tab.texts(css(".origin")) == ["line 26", "line 27", "line 28", "line 29", "line 30"]
 }
 
-test "a long shelf mark is shown and copied whole, and its holding isn't called damaged" {
-  tab = open_with("Night,Elie Wiesel,9780374500016", "Night,940.5318092 WIE,9780374500016")
-  open_shelf(tab, "borrow")
-  expect tab.texts(css(".at-library")) == ["940.5318092 WIE"]
-  expect tab.texts(css(".caution")) == []
-  expect copy_of(tab, "borrow") == "978-0374500016 — Night — Elie Wiesel — 940.5318092 WIE"
-}
-
-test "a shelf mark on the reading list needs no other look, and is copied whole" {
-  tab = open_with("Night,940.5318092 WIE,9780374500016", "")
-  expect counts(tab) == "0 0 1"
-  expect copy_of(tab, "request") == "978-0374500016 — Night — 940.5318092 WIE"
-}
-
-test "shelf marks reach the table and both exports, however the holdings' cells are divided" {
-  holdings = """
-    Between the World and Me,305.800973 COA,9780812993547
-    Henrietta Lacks,616.02774092,9781400052189
-    Mrs Dalloway,823.912 1995,9780156628709
-    """
-  tab = open_with(
-    "9780812993547\n9781400052189\n9780156628709",
-    holdings.replace(",", each(",", "\t", ";")),
-  )
-  open_shelf(tab, "borrow")
-  expect counts(tab) == "0 3 0"
-  expect tab.texts(css(".at-library")) == ["305.800973 COA", "616.02774092", "823.912 1995"]
-  expect copy_of(tab, "borrow") == """
-    978-0812993547 — Between the World and Me — 305.800973 COA
-    978-1400052189 — Henrietta Lacks — 616.02774092
-    978-0156628709 — Mrs Dalloway — 823.912 1995
-    """
-  expect csv_of(tab, "borrow") == [
-    "978-0812993547,Between the World and Me,,305.800973 COA",
-    "978-1400052189,Henrietta Lacks,,616.02774092",
-    "978-0156628709,Mrs Dalloway,,823.912 1995",
-  ]
-}
-
-test "a long number that isn't just a shelf mark is still left out of the copied list" {
-  tab = open_with("Emma\t9780141439587\t978.0.14.143958.8\t0 14 14395 0\t978.014 143958 8", "")
-  expect copy_of(tab, "request")
-    == "978-0141439587 — Emma — [number left out] · [number left out] · [number left out]"
-}
-
-test "a shelf mark that shares the title's cell reaches the borrowing list" {
-  tab = open_with("Sapiens,9780062316097", "Sapiens: A History, 909.1 HAR,9780062316097")
-  open_shelf(tab, "borrow")
-  expect tab.texts(css(".at-library")) == ["Sapiens: A History, 909.1 HAR"]
-  expect copy_of(tab, "borrow") == "978-0062316097 — Sapiens — Sapiens: A History, 909.1 HAR"
-}
-
-test "a title that was typed with commas and spaces is exported whole, from either list" {
-  tab = open_with(
-    "Fahrenheit 451, 1953, 249 pp, 9781451673319\n9780451524935",
-    "1984, 823.912 ORW,9780451524935",
-  )
-  expect copy_of(tab, "request") == "978-1451673319 — Fahrenheit 451, 1953, 249 pp"
-  expect csv_of(tab, "request") == [`978-1451673319,"Fahrenheit 451, 1953, 249 pp",,`]
-
-  expect copy_of(tab, "borrow") == "978-0451524935 — 1984, 823.912 ORW"
-  expect csv_of(tab, "borrow") == [`978-0451524935,"1984, 823.912 ORW",,`]
-}
-
-test "a number that's grouped by bare commas, or by spaces alone, is still left out" {
-  tab = open_with("Emma\t9780141439587\t978,014,14395,8\t0 14 14395 0", "")
-  expect copy_of(tab, "request") == "978-0141439587 — Emma — [number left out] · [number left out]"
-}
-
-test "a Library of Congress call number reaches both exports whole" {
-  set_time_limit(120s)
-  heading = each("Title,Call Number,ISBN\n", "")
-  tab = open_with(
-    "Emma,9780141439587",
-    "{heading}Emma,PR4034.E5 2003,9780141439587\nDelta Wedding,PS3545.E6 D4,9780156252805",
-  )
-  expect tab.count(css(".caution")) == 0
-  expect copy_of(tab, "borrow") == "978-0141439587 — Emma — PR4034.E5 2003"
-  expect csv_of(tab, "borrow") == ["978-0141439587,Emma,,PR4034.E5 2003"]
-}
-
-test "a call number gets no card, and a spreadsheet's scientific notation still does" {
-  tab = open_with("Emma,PR4034.E5 2003,9780141439587\nCirce,1.E+13\nNight,9.78014E12", "")
-  expect counts(tab) == "2 0 1"
-  expect tab.texts(css(".entry header .badge")) == ["Rounded", "Rounded"]
-  expect tab.texts(css(".source")) == ["Line 2 · 1.E+13", "Line 3 · 9.78014E12"]
-  expect copy_of(tab, "request") == "978-0141439587 — Emma — PR4034.E5 2003"
-}
-
-test "with no heading, a quoted cell keeps its commas unless it has a book number" {
-  tab = open_with(
-    """
-      "Eats,Shoots",Lynne Truss,9781592400874
-      "Emma,Jane Austen,9780141439587"
-      """,
-    "",
-  )
-  expect copy_of(tab, "request") == """
-    978-1592400874 — Eats,Shoots — Lynne Truss
-    978-0141439587 — Emma — Jane Austen
-    """
-}
-
 test "both exports are in the reading list's order, however the table is sorted" {
   tab = open_with("Night,9780374500016\nCirce,9780316556347\nEmma,9780141439587", "")
   open_shelf(tab, "request")

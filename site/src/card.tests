@@ -66,45 +66,11 @@ test "an approval follows its line, and doesn't pass to another with the same di
   expect tab.texts(css(".borrow .spine")) == ["Emma"]
 }
 
-test "a long list of cards is shown twenty at a time" {
-  tab = open_with("Persuasion\n".repeat(23), "")
-  expect tab.count(css(".entry")) == 20
-  tab.click("Show more (3 left)")
-  expect tab.count(css(".entry")) == 23
-}
-
-test "lost zeros can be approved together, which approves nothing else" {
-  tab = open_tab("/")
-  tab.click("Approve the 2 that lost leading zeros")
-  expect tab.texts(css(".fate .isbn")) == ["978-0061120084", "978-0385474542"]
-  expect counts(tab) == "5 7 5"
-}
-
-test "approving lost zeros together leaves the reader's other decisions as they were" {
-  tab = open_with("Emma\t141439580\nCirce\t316556343\nJane Eyre\t141441143\n1984\t451524934", "")
-  tab.click("Set aside Emma")
-  tab.type("Number for Circe", "9780486282114")
-  tab.click("Use this number for Circe")
-  tab.click("Approve the 2 that lost leading zeros")
-  expect tab.texts(css(".stamp")) == ["Set aside", "Corrected", "Approved", "Approved"]
-  expect tab.texts(css(".fate .isbn")) == ["978-0486282114", "978-0141441146", "978-0451524935"]
-}
-
 test "a card says so when more holdings fit than it shows" {
   candidates = List.filled_by(150, n => "9780141439{n + 100}")
   tab = open_with("9.78E+12", candidates.filter(text => isbn.is_valid_thirteen(text)).join("\n"))
   tab.click(css(".entry summary", text: "11 other possibilities"))
   expect tab.is_visible("In all, 15 holdings fit these digits, which is too many to show.")
-}
-
-test "a line with a shelf mark and no ISBN has no number, and nothing to approve" {
-  tab = open_with("Night,940.5318092 WIE", "")
-  expect tab.texts(css(".entry header .badge")) == ["No number"]
-  expect tab.count(css(".offer")) == 0 and not tab.screen().contains("Approve")
-
-  // It takes two numbers without their zeros to bring up the button that approves them all.
-  tab.type("Reading list text", "Night,940.5318092 WIE\nDawn,940.5318092 WIE")
-  expect counts(tab) == "2 0 0" and not tab.screen().contains("Approve")
 }
 
 test "a card with no number speaks of ISBN columns just when its line is a row" {
@@ -124,12 +90,6 @@ test "a card with no number speaks of ISBN columns just when its line is a row" 
   // Night keeps its card when it becomes a row.
   tab.type("Reading list text", "Our club\nTitle,ISBN\nNight,")
   expect tab.texts(explanation) == [on_line, on_row]
-}
-
-test "a number with points that isn't a shelf mark gets its zero back" {
-  tab = open_with("Emma\t141.439.580\nEmma\t141439580.00", "")
-  expect tab.texts(css(".entry header .badge")) == ["Too short", "Too short"]
-  expect tab.count("Approve 978-0141439587 for Emma") == 2
 }
 
 test "a short number that was filled with zeros is rounded, and its guess is the library's copy" {

@@ -106,33 +106,3 @@ test "a row with over fifty numbers in its ISBN cells is a list" {
   text = "Title\tISBN\nEmma\t{"0141439580 hbk ".repeat(51)}"
   expect outline_by_columns(text) == List.filled(51, Text("2  [0141439580]"))
 }
-
-const words: List<Text> = ["Eats", "Shoots", " Leaves", "5", "20,000", "5\" Tall", "雪国", ""]
-
-type Words = List<u8> where it.size <= 3
-
-fn quoted_cell(first: Str, picks: Words) -> Text {
-  said = [Text(first)] + picks.map(pick => words[Int(pick) % words.size])
-  `"` + said.join(",").replace(`"`, `""`) + `"`
-}
-
-test "quoted cells give the title and notes that they would under a heading" (
-  title: Words,
-  note: Words,
-) {
-  source: Source = each(:reading_list, :holdings)
-  number = each("9781592400874", `"9781592400874"`, `="9781592400874"`, `"9,781,592,400,874"`, "")
-  for divider in [",", ";", "\t"] {
-    for at in 0..4 {
-      var cells: List<Text> = [quoted_cell("Emma", title), "Truss", quoted_cell("Shelf", note)]
-      var names: List<Text> = ["Title", "Author", "Notes"]
-      cells.insert(at, number)
-      names.insert(at, "ISBN")
-      line = cells.join(divider)
-      headed = "{names.join(divider)}\n{line}"
-      expect read(line, source).map(entry => (entry.label.title, entry.label.details))
-        == read(headed, source, columns.heading_of(headed))
-          .map(entry => (entry.label.title, entry.label.details))
-    }
-  }
-}

@@ -1,9 +1,11 @@
+import test_tabs { css }
 import ./catalog { Catalog }
 import ./columns
 import ./entries
 import ./guesses
 import ./isbn { Isbn }
 import ./lists { Decisions }
+import ./page_helpers { copy_of, csv_of, open_with }
 import ./scan
 
 type Form =
@@ -248,4 +250,16 @@ test "any call number with an E after its point is exported whole, and is no boo
 test "a call number still loses nine digits in a row" {
   rows = to_borrow("0141439580", "Emma,PR4034.E5 2003 1995,0141439580")
   expect as_text(rows) == "978-0141439587 — Emma — PR4034.E[number left out]"
+}
+
+test "a Library of Congress call number reaches both exports whole" with test_tabs {
+  set_time_limit(120s)
+  heading = each("Title,Call Number,ISBN\n", "")
+  tab = open_with(
+    "Emma,9780141439587",
+    "{heading}Emma,PR4034.E5 2003,9780141439587\nDelta Wedding,PS3545.E6 D4,9780156252805",
+  )
+  expect tab.count(css(".caution")) == 0
+  expect copy_of(tab, "borrow") == "978-0141439587 — Emma — PR4034.E5 2003"
+  expect csv_of(tab, "borrow") == ["978-0141439587,Emma,,PR4034.E5 2003"]
 }

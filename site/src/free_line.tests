@@ -1,4 +1,8 @@
+import test_tabs
+import ./columns
+import ./entries { Source }
 import ./line_helpers { label_on }
+import ./page_helpers { copy_of, open_with }
 
 test "the title is the first cell that isn't a number, however the cells are divided" {
   label = label_on(
@@ -62,3 +66,47 @@ test "a cell that begins with 000 isn't the thousands of the shelf mark before i
 }
 
 expect label_on(each("#", "1. #", "ISBN #, #")).title == ""
+
+const words: List<Text> = ["Eats", "Shoots", " Leaves", "5", "20,000", "5\" Tall", "雪国", ""]
+
+type Words = List<u8> where it.size <= 3
+
+fn quoted_cell(first: Str, picks: Words) -> Text {
+  said = [Text(first)] + picks.map(pick => words[Int(pick) % words.size])
+  `"` + said.join(",").replace(`"`, `""`) + `"`
+}
+
+test "quoted cells give the title and notes that they would under a heading" (
+  title: Words,
+  note: Words,
+) {
+  source: Source = each(:reading_list, :holdings)
+  number = each("9781592400874", `"9781592400874"`, `="9781592400874"`, `"9,781,592,400,874"`, "")
+  for divider in [",", ";", "\t"] {
+    for at in 0..4 {
+      var cells: List<Text> = [quoted_cell("Emma", title), "Truss", quoted_cell("Shelf", note)]
+      var names: List<Text> = ["Title", "Author", "Notes"]
+      cells.insert(at, number)
+      names.insert(at, "ISBN")
+      line = cells.join(divider)
+      headed = "{names.join(divider)}\n{line}"
+      expect entries.read(line, source).map(entry => (entry.label.title, entry.label.details))
+        == entries.read(headed, source, columns.heading_of(headed))
+          .map(entry => (entry.label.title, entry.label.details))
+    }
+  }
+}
+
+test "with no heading, a quoted cell keeps its commas unless it has a book number" with test_tabs {
+  tab = open_with(
+    """
+      "Eats,Shoots",Lynne Truss,9781592400874
+      "Emma,Jane Austen,9780141439587"
+      """,
+    "",
+  )
+  expect copy_of(tab, "request") == """
+    978-1592400874 — Eats,Shoots — Lynne Truss
+    978-0141439587 — Emma — Jane Austen
+    """
+}

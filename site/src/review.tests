@@ -100,3 +100,27 @@ test "the button stays clear of the one for zeros, and on the screen" {
   // On a line of its own, each button fills it.
   expect (button.width == zeros.width) == (width == 340)
 }
+
+test "a long list of cards is shown twenty at a time" {
+  tab = open_with("Persuasion\n".repeat(23), "")
+  expect tab.count(css(".entry")) == 20
+  tab.click("Show more (3 left)")
+  expect tab.count(css(".entry")) == 23
+}
+
+test "lost zeros can be approved together, which approves nothing else" {
+  tab = open_tab("/")
+  tab.click("Approve the 2 that lost leading zeros")
+  expect tab.texts(css(".fate .isbn")) == ["978-0061120084", "978-0385474542"]
+  expect counts(tab) == "5 7 5"
+}
+
+test "approving lost zeros together leaves the reader's other decisions as they were" {
+  tab = open_with("Emma\t141439580\nCirce\t316556343\nJane Eyre\t141441143\n1984\t451524934", "")
+  tab.click("Set aside Emma")
+  tab.type("Number for Circe", "9780486282114")
+  tab.click("Use this number for Circe")
+  tab.click("Approve the 2 that lost leading zeros")
+  expect tab.texts(css(".stamp")) == ["Set aside", "Corrected", "Approved", "Approved"]
+  expect tab.texts(css(".fate .isbn")) == ["978-0486282114", "978-0141441146", "978-0451524935"]
+}

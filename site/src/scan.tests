@@ -1,6 +1,8 @@
+import test_tabs { css }
 import ./book_helpers { book_numbered }
 import ./isbn
 import ./line_helpers { joins_thirteen }
+import ./page_helpers { copy_of, counts, empty_and_paste, open_with }
 import ./typed_number
 
 fn digits_in(line: Str) -> List<Text> { numbers_in(line).map(found => found.number.digits()) }
@@ -336,4 +338,59 @@ test "no number before a valid ISBN-13 takes any of its digits, however they're 
       expect written_in("Dune {leading} {written}").last() == written
     }
   }
+}
+
+test "a volume's number doesn't join the ISBN after it" with test_tabs {
+  set_time_limit(120s)
+  tab = open_with("", "097522980X")
+  for (reading, copied) in [
+    ("Dune 3 0-9752298-0-X", "978-0975229804 — Dune 3"),
+    ("Volume 2 0-9752298-0-X", "978-0975229804 — Volume 2"),
+    ("0 9752298 0 X", "978-0975229804"),
+    ("Title,ISBN\nDune,vol. 3 0-9752298-0-X", "978-0975229804 — Dune — vol. 3"),
+  ] {
+    empty_and_paste(tab, "Reading list text", reading)
+    expect counts(tab) == "0 1 0" and copy_of(tab, "borrow") == Text(copied)
+  }
+}
+
+test "stray spaces and dashes in an ISBN don't make it another book, in either list"
+    with test_tabs {
+  set_time_limit(120s)
+  plain = "9798886451016\n9781940301129"
+  marked = "979- 8886451016\n979 - 8886451016\n979—8886451016\n978-1-940301 12-9"
+  (reading, holdings) = each((marked, plain), (plain, marked))
+  tab = open_with(reading, holdings)
+  expect counts(tab) == "0 2 0" and copy_of(tab, "borrow") == "979-8886451016\n978-1940301129"
+}
+
+test "thirteen digits that fail their check are damaged, even if ten of them would pass"
+    with test_tabs {
+  number = each("979 0141439580", "979- 0141439580")
+  tab = open_with(number, number)
+  expect counts(tab) == "1 0 0" and tab.texts(css(".entry header .badge")) == ["Fails its check"]
+  expect tab.is_visible("The number on line 1 is damaged, and doesn't count as held.")
+}
+
+test "an en dash may part the digits of either form, and an em dash only those of thirteen"
+    with test_tabs {
+  tab = open_with("Night 0—374—50001—0\nNight 0–374–50001–0\nCirce 978—0—316—55634—7", "")
+  expect counts(tab) == "1 0 2"
+  expect copy_of(tab, "doubtful") == "Line 1 — Night [number left out] — No number"
+  expect copy_of(tab, "request") == "978-0374500016 — Night\n978-0316556347 — Circe"
+}
+
+test "a number with points that isn't a shelf mark gets its zero back" with test_tabs {
+  tab = open_with("Emma\t141.439.580\nEmma\t141439580.00", "")
+  expect tab.texts(css(".entry header .badge")) == ["Too short", "Too short"]
+  expect tab.count("Approve 978-0141439587 for Emma") == 2
+}
+
+test "a call number gets no card, and a spreadsheet's scientific notation still does"
+    with test_tabs {
+  tab = open_with("Emma,PR4034.E5 2003,9780141439587\nCirce,1.E+13\nNight,9.78014E12", "")
+  expect counts(tab) == "2 0 1"
+  expect tab.texts(css(".entry header .badge")) == ["Rounded", "Rounded"]
+  expect tab.texts(css(".source")) == ["Line 2 · 1.E+13", "Line 3 · 9.78014E12"]
+  expect copy_of(tab, "request") == "978-0141439587 — Emma — PR4034.E5 2003"
 }

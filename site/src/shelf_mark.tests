@@ -1,3 +1,4 @@
+import test_tabs { css }
 import ./catalog { Catalog }
 import ./entries
 import ./exports
@@ -5,6 +6,7 @@ import ./line_helpers { joins_thirteen }
 import ./listing
 import ./lists
 import ./number { Number }
+import ./page_helpers { copy_of, counts, csv_of, open_shelf, open_with }
 import ./scan
 import ./zeros
 
@@ -137,4 +139,62 @@ test "a shelf mark reaches the copied list from anywhere on its holding's line" 
   reading = entries.read("{each("", "Night,", "Night: A Memoir,", "Dawn,")}0374500010")
   rows = listing.rows(lists.sort(reading, Map(), catalog).borrow, Map(), catalog)
   expect exports.as_text(rows).contains(written)
+}
+
+test "a line with a shelf mark and no ISBN has no number, and nothing to approve" with test_tabs {
+  tab = open_with("Night,940.5318092 WIE", "")
+  expect tab.texts(css(".entry header .badge")) == ["No number"]
+  expect tab.count(css(".offer")) == 0 and not tab.screen().contains("Approve")
+
+  // It takes two numbers without their zeros to bring up the button that approves them all.
+  tab.type("Reading list text", "Night,940.5318092 WIE\nDawn,940.5318092 WIE")
+  expect counts(tab) == "2 0 0" and not tab.screen().contains("Approve")
+}
+
+test "a long shelf mark is shown and copied whole, and its holding isn't called damaged"
+    with test_tabs {
+  tab = open_with("Night,Elie Wiesel,9780374500016", "Night,940.5318092 WIE,9780374500016")
+  open_shelf(tab, "borrow")
+  expect tab.texts(css(".at-library")) == ["940.5318092 WIE"]
+  expect tab.texts(css(".caution")) == []
+  expect copy_of(tab, "borrow") == "978-0374500016 — Night — Elie Wiesel — 940.5318092 WIE"
+}
+
+test "a shelf mark on the reading list needs no other look, and is copied whole" with test_tabs {
+  tab = open_with("Night,940.5318092 WIE,9780374500016", "")
+  expect counts(tab) == "0 0 1"
+  expect copy_of(tab, "request") == "978-0374500016 — Night — 940.5318092 WIE"
+}
+
+test "shelf marks reach the table and both exports, however the holdings' cells are divided"
+    with test_tabs {
+  holdings = """
+    Between the World and Me,305.800973 COA,9780812993547
+    Henrietta Lacks,616.02774092,9781400052189
+    Mrs Dalloway,823.912 1995,9780156628709
+    """
+  tab = open_with(
+    "9780812993547\n9781400052189\n9780156628709",
+    holdings.replace(",", each(",", "\t", ";")),
+  )
+  open_shelf(tab, "borrow")
+  expect counts(tab) == "0 3 0"
+  expect tab.texts(css(".at-library")) == ["305.800973 COA", "616.02774092", "823.912 1995"]
+  expect copy_of(tab, "borrow") == """
+    978-0812993547 — Between the World and Me — 305.800973 COA
+    978-1400052189 — Henrietta Lacks — 616.02774092
+    978-0156628709 — Mrs Dalloway — 823.912 1995
+    """
+  expect csv_of(tab, "borrow") == [
+    "978-0812993547,Between the World and Me,,305.800973 COA",
+    "978-1400052189,Henrietta Lacks,,616.02774092",
+    "978-0156628709,Mrs Dalloway,,823.912 1995",
+  ]
+}
+
+test "a shelf mark that shares the title's cell reaches the borrowing list" with test_tabs {
+  tab = open_with("Sapiens,9780062316097", "Sapiens: A History, 909.1 HAR,9780062316097")
+  open_shelf(tab, "borrow")
+  expect tab.texts(css(".at-library")) == ["Sapiens: A History, 909.1 HAR"]
+  expect copy_of(tab, "borrow") == "978-0062316097 — Sapiens — Sapiens: A History, 909.1 HAR"
 }

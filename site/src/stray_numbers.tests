@@ -1,3 +1,6 @@
+import test_tabs
+import ./page_helpers { copy_of, csv_of, open_with }
+
 test "a long number goes, whatever its digits are grouped by, and the words around it stay" {
   number = each(
     "978.0.14.143958.8",
@@ -100,4 +103,30 @@ test "between commas with spaces, each phrase stays or goes as it would alone" (
   comma = each(", ", ",  ", " , ", ",\u{a0}")
   picked = picks.map(pick => phrases[Int(pick) % phrases.size])
   expect remove(picked.map(pair => pair.0).join(comma)) == picked.map(pair => pair.1).join(comma)
+}
+
+test "a long number that isn't just a shelf mark is still left out of the copied list"
+    with test_tabs {
+  tab = open_with("Emma\t9780141439587\t978.0.14.143958.8\t0 14 14395 0\t978.014 143958 8", "")
+  expect copy_of(tab, "request")
+    == "978-0141439587 — Emma — [number left out] · [number left out] · [number left out]"
+}
+
+test "a number that's grouped by bare commas, or by spaces alone, is still left out"
+    with test_tabs {
+  tab = open_with("Emma\t9780141439587\t978,014,14395,8\t0 14 14395 0", "")
+  expect copy_of(tab, "request") == "978-0141439587 — Emma — [number left out] · [number left out]"
+}
+
+test "a title that was typed with commas and spaces is exported whole, from either list"
+    with test_tabs {
+  tab = open_with(
+    "Fahrenheit 451, 1953, 249 pp, 9781451673319\n9780451524935",
+    "1984, 823.912 ORW,9780451524935",
+  )
+  expect copy_of(tab, "request") == "978-1451673319 — Fahrenheit 451, 1953, 249 pp"
+  expect csv_of(tab, "request") == [`978-1451673319,"Fahrenheit 451, 1953, 249 pp",,`]
+
+  expect copy_of(tab, "borrow") == "978-0451524935 — 1984, 823.912 ORW"
+  expect csv_of(tab, "borrow") == [`978-0451524935,"1984, 823.912 ORW",,`]
 }
