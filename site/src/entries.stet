@@ -127,6 +127,8 @@ fn read_lines(lines: [Str], source: Source, heading: Heading?) -> List<Entry> {
   for index, line in lines {
     // No earlier entry is on this line, so each line's record ids can be judged alone.
     invariant every entry in entries { entry.line <= index }
+
+    // What holds of each line's entries then holds of them all.
     invariant if source is :holdings { has_no_record_ids(entries) }
 
     entries.append(read_line(line, index + 1, source, heading))

@@ -43,7 +43,6 @@ pub fn under_heading(listed: [Entry], unheaded: [Entry], text: Str) -> List<Text
   spec own = ids
   for at in 0..ids.size {
     invariant ids.size == own.size and are_distinct(ids[..at])
-    invariant every later in at..ids.size { ids[later] == own[later] }
     invariant every place, id in id_at {
       ends_in_a_turn(id)
         and (every other, rival in id_at { other == place or rival != id })
